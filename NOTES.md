@@ -1,0 +1,30 @@
+# Notes
+
+## Open questions about the spec
+
+1. **What do the authority's files look like?** SPEC.md gives no syntax, so the shorthand and the
+   network file in README.md are our own.
+2. **Do diverted trains stop where the line that they borrow is skipping?** We assume not. The
+   platform may be shut, and it's safer to promise too few stops than too many. The borrowed line's
+   shortenings and diversions apply only to its own trains.
+3. **Do two shortenings with different ends contradict each other?** We assume not: trains run on
+   the part that both allow.
+4. **Can riders change direction at every station?** We assume so, wherever both directions stop.
+5. **How long does a journey take?** There's no timetable, so advice holds for the service at one
+   moment, and each poster tells riders to finish doubling back before its period ends.
+6. **Which clock?** Times are the local clock's, with no zone. An hour that repeats when the clocks
+   go back can't be told from its twin.
+
+## Rules that must always hold
+
+1. A poster never tells me to board or leave a train where it doesn't stop.
+2. A change in one direction leaves the other direction's trains alone.
+3. Contradictory notices are reported together, with the period in which they clash.
+4. If doubling back will get me there, the poster says how.
+5. What a poster says of a period is true for all of it, and no change is left off.
+6. A notice on its own means just what it meant to the old Python reader.
+
+## Other rules
+
+- A line is one row of stations, with no branches or loops. Give a branch a line of its own.
+- Advice keeps to one line. Other lines that stop at the station have their own part of the poster.
