@@ -1,0 +1,100 @@
+// The stations and lines as they are when nothing has changed.
+import ./records { Record }
+
+// A station's code, such as MKT.
+pub type Station = Text
+
+pub table Heading | letter: Str | word: Str {
+  north           | "N"         | "northbound"
+  south           | "S"         | "southbound"
+  east            | "E"         | "eastbound"
+  west            | "W"         | "westbound"
+}
+
+pub table Heading.opposite(self) -> Heading {
+  :north => :south
+  :south => :north
+  :east  => :west
+  :west  => :east
+}
+
+pub fn Heading.from_letter(letter: Str) -> Heading? {
+  Heading.all.first_where(heading => heading.letter == letter)
+}
+
+// One direction of one line, with its stations in the order in which its trains reach them.
+pub data Route { line: Text, heading: Heading, stations: List<Station> }
+  where every j in 0..stations.size {
+    every i in 0..j { stations[i] != stations[j] }
+  }
+
+pub fn Route.reversed(self) -> Route {
+  Route { line: @line, heading: @heading.opposite(), stations: @stations.reversed() }
+}
+
+pub fn Route.title(self) -> Text { "{@line} {@heading.word}" }
+
+pub type Network {
+  pub readonly names: Map<Station, Text> = Map(),
+  pub readonly routes: List<Route> = [],  // Both directions of each line.
+}
+
+// Reads a network file, and fails with the first record that's wrong.
+pub fn Network.parse(file: Str) -> Network {
+  var network = Network {}
+  for record in records.split(file) {
+    words = record.text.words().list()
+    match words {
+      ["station", code, _, ..] => network.add_station(record, code, words[2..].join(" "))
+      ["line", line, letter, _, _, ..] => network.add_line(record, line, letter, words[3..])
+      else =>
+        fail record.refused("expected `station CODE NAME` or `line NAME DIRECTION CODE CODE...`")
+    }
+  }
+
+  network
+}
+
+pub fn Network.name(self, station: Station) -> Str {
+  @names.get(station) else panic("every station on a route has a name")
+}
+
+pub fn Network.routes_of(self, line: Str) -> List<Route> {
+  @routes.filter(route => route.line == line)
+}
+
+fn Network.add_station(edit self, record: Record, code: Str, name: Str) {
+  check_code(record, code)
+  if @names.has(code) { fail record.refused("there's already a station {code}") }
+  if name.chars.any(c => c.is_unsafe_to_print()) {
+    fail record.refused("the name has a character that can't be printed")
+  }
+
+  @names[code] = name
+}
+
+fn Network.add_line(edit self, record: Record, line: Str, letter: Str, codes: [Str]) {
+  check_code(record, line)
+  if not @routes_of(line).is_empty() { fail record.refused("there's already a line {line}") }
+  heading = Heading.from_letter(letter) else fail record.refused("{letter} isn't N, S, E or W")
+
+  var stations = List<Station>()
+  for code in codes {
+    if not @names.has(code) {
+      fail record.refused("there's no station {code} above this line")
+    }
+
+    if stations.has(code) { fail record.refused("{code} is on the line twice") }
+    stations.push(code)
+  }
+
+  route = Route { line, heading, stations }
+  @routes.extend([route, route.reversed()])
+}
+
+// The shorthand uses punctuation between codes, so a code can't have any.
+fn check_code(record: Record, code: Str) {
+  if not code.bytes.all(byte => byte.is_letter() or byte.is_digit()) {
+    fail record.refused("{code} must be only ASCII letters and digits")
+  }
+}

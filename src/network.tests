@@ -1,0 +1,32 @@
+import ./records { BadRecord }
+
+const two_stations = "station A Old  Town\nstation B Zoo\n"
+
+test "a line gives a route in each direction" {
+  network = Network.parse("{two_stations}line Red W A B")
+  expect network.name("A") == "Old Town"
+  expect network.routes == [
+    Route { line: "Red", heading: :west, stations: ["A", "B"] },
+    Route { line: "Red", heading: :east, stations: ["B", "A"] },
+  ]
+}
+
+fn refusal(more_records: Str) -> Text {
+  _ = Network.parse(two_stations + more_records) catch e { return "{e.line_number}: {e.reason}" }
+  "accepted"
+}
+
+test refusal {
+  "station A Again"                => "3: there's already a station A"
+  "station C-1 Dock"               => "3: C-1 must be only ASCII letters and digits"
+  "station C Do\u{1b}ck"           => "3: the name has a character that can't be printed"
+  "line Red/2 N A B"               => "3: Red/2 must be only ASCII letters and digits"
+  "line Red Up A B"                => "3: Up isn't N, S, E or W"
+  "line Red N A C"                 => "3: there's no station C above this line"
+  "line Red N A B A"               => "3: A is on the line twice"
+  "line Red N A B\nline Red S B A" => "4: there's already a line Red"
+}
+
+test "a record that's too short, or of no known kind, is refused" {
+  expect refusal(each("station C", "line Red N A", "depot D Yard")).starts_with("3: expected")
+}
