@@ -1,5 +1,3 @@
-import ./records { BadRecord }
-
 const two_stations = "station A Old  Town\nstation B Zoo\n"
 
 test "a line gives a route in each direction" {
