@@ -24,3 +24,22 @@ pub data Notice {
     if change is :via(detour) {
       every station in detour.stations { not route.stations.has(station) }
     }
+
+// Whether this notice takes away its trains' stop at this position on their route.
+pub fn Notice.removes(self, position: Int) -> Bool {
+  match @change {
+    :skip => @first <= position <= @last
+    :only => position < @first or position > @last
+    :via(_) => @first < position < @last
+  }
+}
+
+// Whether this is a notice to skip the station on this route.
+pub fn Notice.skips(self, route: Route, station: Station) -> Bool {
+  @change is :skip and @route == route and route.stations[@first..@last + 1].has(station)
+}
+
+// Whether this is a shortening that keeps trains off some of the other notice's stretch.
+pub fn Notice.cuts_off(self, other: Notice) -> Bool {
+  @change is :only and (other.first < @first or other.last > @last)
+}

@@ -20,3 +20,9 @@ pub fn read_in_town(code: Str) -> Notice {
 }
 
 pub const weekend = "20270109T0600-20270110T2200"
+
+// Reads a notice such as "Red/N B-C SKIP", which lasts all weekend.
+pub fn all_weekend(code: Str) -> Notice {
+  (before, some(change)) = code.cut_last(' ') else panic("the test's notice has a change")
+  read_in_town("{before} {weekend} {change}")
+}

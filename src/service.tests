@@ -1,0 +1,43 @@
+import ./samples { all_weekend, town_route }
+
+// Returns the stops of northbound Red trains, which must be the same in either order of notices.
+fn red_north(codes: Str) -> Text {
+  notices = codes.split(',').map(code => all_weekend(code))
+  found = stops(town_route("Red/N"), notices)
+  if found != stops(town_route("Red/N"), notices.reversed()) { return "depends on the order" }
+  found.join("")
+}
+
+test "each change on its own" {
+  expect red_north("Red/N C-D SKIP") == "ABEFG"
+  expect red_north("Red/N A-G SKIP") == ""
+  expect red_north("Red/N B-E ONLY") == "BCDE"
+  expect red_north("Red/N B-E VIA/Blue") == "ABXYEFG"
+  expect red_north("Red/N A-C VIA/Green") == "ACDEFG"
+}
+
+test "changes to the same trains combine" {
+  expect red_north("Red/N B-E VIA/Blue, Red/N A-F ONLY, Red/N B-C SKIP") == "AXYEF"
+  expect red_north("Red/N B-C SKIP, Red/N C-D SKIP") == "AEFG"
+  expect red_north("Red/N A-E ONLY, Red/N C-F ONLY") == "CDE"
+  expect red_north("Red/N A-C VIA/Green, Red/N C-E VIA/Green") == "ACZEFG"
+}
+
+test "a diversion that's given twice is run once" {
+  expect red_north("Red/N B-E VIA/Blue, Red/N B-E VIA/Blue") == "ABXYEFG"
+}
+
+test "a diversion beyond the end of a shortened line isn't run" {
+  expect red_north("Red/N B-E VIA/Blue, Red/N A-B ONLY") == "AB"
+  expect red_north("Red/N B-E VIA/Blue, Red/N E-G ONLY") == "EFG"
+}
+
+test "diverted trains pass what the borrowed track skips between the junctions" {
+  expect red_north("Red/N B-E VIA/Blue, Blue/W B-X SKIP") == "ABYEFG"
+  expect red_north("Red/N B-E VIA/Blue, Blue/E X SKIP") == "ABXYEFG"
+  expect red_north("Red/N B-E VIA/Blue, Blue/W Y-W ONLY") == "ABXYEFG"
+}
+
+test "the other direction and other lines are left alone" {
+  expect red_north(each("Red/S F-B SKIP", "Red/S E-B VIA/Blue", "Green/N C SKIP")) == "ABCDEFG"
+}
