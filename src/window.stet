@@ -26,7 +26,7 @@ pub fn parse_moment(text: Str) -> Moment? {
 
 const weekdays: [Str; 7] = ["Mon", "Tue", "Wed", "Thu", "Fri", "Sat", "Sun"]
 
-fn moment_in_words(moment: Moment) -> Text {
+pub fn moment_in_words(moment: Moment) -> Text {
   date = time.date(moment)
   clock = time.time_of_day(moment)
   weekday = weekdays[date.weekday() - 1]
