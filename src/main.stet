@@ -3,14 +3,18 @@
 // Reads the files, runs a command, and chooses the exit code.
 import cli
 import io
+import ./clash
 import ./compare
 import ./network { Network }
+import ./notice { Notice }
+import ./reader { read_notice }
 import ./records { BadRecord }
 
 // Works out the service that riders will find from a file of disruption notices.
 data Options { command: Command }
 
 type Command =
+  | check(network: cli.File, notices: cli.File)    // report contradictory notices
   | compare(network: cli.File, notices: cli.File)  // check each notice against the Python reader
 
 Options is cli.Cli { command as "COMMAND" }
@@ -38,10 +42,35 @@ fn read_network(file: cli.File) -> Network {
   Network.parse(text) catch bad { fail refuse(file, [bad]) }
 }
 
+// One unreadable notice could make any answer wrong, so they're all reported and the run ends.
+fn read_notices(file: cli.File, network: Network) -> List<Notice> {
+  var notices = List<Notice>(), bad_records = List<BadRecord>()
+  for source in records.split(read_file(file)) {
+    notice = read_notice(source, network) catch bad {
+      bad_records.push(bad)
+      continue
+    }
+
+    notices.push(notice)
+  }
+
+  if not bad_records.is_empty() { fail refuse(file, bad_records) }
+  notices
+}
+
 fn print(text: Str) {
   io.write_stdout("{text}\n") catch e {
     fail Failure { exit_code: output_lost, message: "weekend: the output is incomplete: {e}" }
   }
+}
+
+fn check_notices(network: Network, notices_file: cli.File) -> u8 {
+  clashes = clash.find_all(read_notices(notices_file, network))
+  for found in clashes { print(found.in_words()) }
+  if not clashes.is_empty() { return needs_attention }
+
+  print("No notices contradict each other.")
+  all_is_well
 }
 
 fn compare_readers(network: Network, notices_file: cli.File) -> u8 {
@@ -56,6 +85,7 @@ fn compare_readers(network: Network, notices_file: cli.File) -> u8 {
 
 fn run(command: Command) -> u8 {
   match command {
+    :check(network, notices) => check_notices(read_network(network), notices)
     :compare(network, notices) => compare_readers(read_network(network), notices)
   }
 }

@@ -29,3 +29,37 @@ test "a missing or faulty file is reported" with scenarios {
       == CommandResult { exit_code: 2, stderr: "network:2: there's no station A above this line\n" }
   })
 }
+
+const clashing_notices = """
+  Red/N HBR-MUS 20270109T0600-20270109T1800 ONLY
+  Red/S MUS 20270109T0600-20270109T1800 SKIP
+  Red/N MUS-LIB 20270109T1200-20270110T0600 SKIP
+  """
+
+const clash_report = """
+  Clash from Sat 9 Jan 2027 12:00 until Sat 9 Jan 2027 18:00: the shortened line starts or ends where its trains don't stop
+    line 1: Red/N HBR-MUS 20270109T0600-20270109T1800 ONLY
+    line 3: Red/N MUS-LIB 20270109T1200-20270110T0600 SKIP
+
+  """
+
+test "check reports contradictory notices together, with their period" with scenarios {
+  with_examples(() => {
+    expect run_command("check network notices")
+      == CommandResult { stdout: "No notices contradict each other.\n" }
+
+    write_file("notices", clashing_notices)
+    expect run_command("check network notices")
+      == CommandResult { exit_code: 1, stdout: clash_report }
+  })
+}
+
+test "every unreadable notice is reported" with scenarios {
+  with_examples(() => {
+    write_file("notices", "Pink/N a b c\n{clashing_notices}\nRed/E a b c")
+    expect run_command("check network notices") == CommandResult {
+      exit_code: 2,
+      stderr: "notices:1: there's no line Pink\nnotices:5: Red has no direction E\n",
+    }
+  })
+}

@@ -7,6 +7,17 @@ pub data Window { start: Moment, end: Moment } where start < end
 
 pub fn Window.has(self, moment: Moment) -> Bool { @start <= moment < @end }
 
+// Returns the time that's in both windows, or none if there isn't any.
+pub fn Window.overlap(self, other: Window) -> Window? {
+  claim every moment: Moment {
+    (result is some(both) and both.has(moment)) == (@has(moment) and other.has(moment))
+  }
+
+  start = max(@start, other.start)
+  end = min(@end, other.end)
+  if start < end { Window { start, end } } else { none }
+}
+
 pub fn Window.in_words(self) -> Text { "{moment_in_words(@start)} until {moment_in_words(@end)}" }
 
 // Reads a time such as 20270109T0600.
