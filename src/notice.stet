@@ -43,3 +43,8 @@ pub fn Notice.skips(self, route: Route, station: Station) -> Bool {
 pub fn Notice.cuts_off(self, other: Notice) -> Bool {
   @change is :only and (other.first < @first or other.last > @last)
 }
+
+// Whether this is a diversion that takes trains through the station, on another line's track.
+pub fn Notice.diverts_through(self, station: Station) -> Bool {
+  @change is :via(detour) and detour.stations.has(station)
+}

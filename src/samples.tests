@@ -1,8 +1,10 @@
 // A small network and short ways to write its notices, for the other modules' tests.
+import time
 import ./network { Network, Route }
 import ./notice { Notice }
 import ./reader { read_notice }
 import ./records { Record }
+import ./window { Window }
 
 // Each station is a letter. Blue runs the other way round from Red, and Green is an express.
 pub fn town() -> Network {
@@ -25,4 +27,16 @@ pub const weekend = "20270109T0600-20270110T2200"
 pub fn all_weekend(code: Str) -> Notice {
   (before, some(change)) = code.cut_last(' ') else panic("the test's notice has a change")
   read_in_town("{before} {weekend} {change}")
+}
+
+// Reads a notice such as "Red/N B-C SKIP", which lasts from one hour to another on Saturday.
+pub fn on_saturday(code: Str, start_hour: Int, end_hour: Int) -> Notice {
+  Notice {
+    ..all_weekend(code),
+    window: Window { start: saturday(start_hour), end: saturday(end_hour) },
+  }
+}
+
+pub fn saturday(hour: Int) -> Moment {
+  time.Date { year: 2027, month: 1, day: 9 }.start_of_day() + 1h * hour
 }

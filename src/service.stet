@@ -1,6 +1,17 @@
 // Combines the notices that are in force at one moment into the stops that a route's trains make.
+import ./clash { contradiction }
 import ./network { Route, Station }
 import ./notice { Notice }
+
+pub type Service =
+  | stops_at(List<Station>)
+  | unconfirmed  // The route's notices contradict each other, so nobody can say where it stops.
+
+pub fn of(route: Route, in_force: [Notice]) -> Service {
+  own = in_force.filter(notice => notice.route == route)
+  if own.any(a => own.any(b => contradiction(a, b) is not none)) { return :unconfirmed }
+  :stops_at(stops(route, in_force))
+}
 
 // Returns the stops in order. That has no meaning if two of the route's notices contradict.
 pub fn stops(route: Route, in_force: [Notice]) -> List<Station> {

@@ -1,0 +1,57 @@
+// Divides time into periods in which a line's service doesn't change.
+import ./network { Route }
+import ./notice { Notice }
+import ./service { Service }
+import ./window { Window }
+
+// `ahead` is the route's own service, and `back` is that of its line's other direction.
+pub data Period { window: Window, ahead: Service, back: Service, diversions: List<Notice> }
+
+// The periods are in order. Outside them, the line runs as usual in both directions.
+pub data Timeline { route: Route, periods: List<Period> }
+
+pub fn of(route: Route, notices: [Notice]) -> Timeline {
+  relevant = bearing_on(route.line, notices)
+  Timeline {
+    route,
+    periods: steady_windows(relevant).map(window => period(route, relevant, window)),
+  }
+}
+
+fn period(route: Route, notices: [Notice], window: Window) -> Period {
+  in_force = notices.filter(notice => notice.window.has(window.start))
+  Period {
+    window,
+    ahead: service.of(route, in_force),
+    back: service.of(route.reversed(), in_force),
+    diversions: in_force.filter(notice => notice.route == route and notice.change is :via(_)),
+  }
+}
+
+// Returns the line's own notices, and the skips on track that it borrows.
+fn bearing_on(line: Str, notices: [Notice]) -> List<Notice> {
+  hosts = notices.filter_map(notice => {
+    if notice.route.line == line and notice.change is :via(detour) {
+      detour.host.line
+    } else {
+      none
+    }
+  })
+
+  notices.filter(
+    notice => notice.route.line == line or (notice.change is :skip and hosts.has(notice.route.line))
+  )
+}
+
+// Cuts time wherever a notice starts or ends.
+fn steady_windows(notices: [Notice]) -> List<Window> {
+  edges =
+    (notices.map(notice => notice.window.start) + notices.map(notice => notice.window.end)).sorted()
+  var windows = List<Window>()
+  for index in 1..edges.size {
+    (start, end) = (edges[index - 1], edges[index])
+    if start < end { windows.push(Window { start, end }) }
+  }
+
+  windows
+}
