@@ -1,0 +1,42 @@
+// Gathers a station's reports into a poster, with a section for each route.
+import ./network { Route, Station }
+import ./report { Report }
+import ./timeline { Timeline }
+import ./window { Window }
+
+pub data Entry { window: Window, report: Report }
+
+// The entries are in order of time. At any other time, there's nothing unusual to tell.
+pub data Section { route: Route, entries: List<Entry> }
+
+pub data Poster { station: Station, sections: List<Section> }
+
+// Covers the routes that serve the station, and any that are diverted to it.
+pub fn of(station: Station, timelines: [Timeline]) -> Poster {
+  var sections = List<Section>()
+  for timeline in timelines {
+    entries = entries_for(station, timeline)
+    if timeline.route.stations.has(station) or not entries.is_empty() {
+      sections.push(Section { route: timeline.route, entries })
+    }
+  }
+
+  Poster { station, sections }
+}
+
+// Neighboring periods that look the same from this station make one entry.
+fn entries_for(station: Station, timeline: Timeline) -> List<Entry> {
+  var entries = List<Entry>()
+  for period in timeline.periods {
+    found = report.of(station, timeline.route, period) else continue
+    if edit entries.last() is some(last)
+        and last.window.end == period.window.start
+        and last.report == found {
+      last.window = Window { start: last.window.start, end: period.window.end }
+    } else {
+      entries.push(Entry { window: period.window, report: found })
+    }
+  }
+
+  entries
+}
