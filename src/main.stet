@@ -5,19 +5,28 @@ import cli
 import io
 import ./clash
 import ./compare
-import ./network { Network }
+import ./layout
+import ./network { Network, Station }
 import ./notice { Notice }
+import ./poster
 import ./reader { read_notice }
 import ./records { BadRecord }
+import ./timeline
 
 // Works out the service that riders will find from a file of disruption notices.
 data Options { command: Command }
 
 type Command =
-  | check(network: cli.File, notices: cli.File)    // report contradictory notices
+  | posters(network: cli.File, notices: cli.File, Choice)  // print a poster for each station
+  | check(network: cli.File, notices: cli.File)  // report contradictory notices
   | compare(network: cli.File, notices: cli.File)  // check each notice against the Python reader
 
+data Choice {
+  station: Text?,  // print only this station's poster
+}
+
 Options is cli.Cli { command as "COMMAND" }
+Choice is cli.Cli { station as "--station CODE" }
 
 const all_is_well: u8 = 0
 const needs_attention: u8 = 1
@@ -64,6 +73,27 @@ fn print(text: Str) {
   }
 }
 
+fn chosen_stations(network: Network, choice: Choice) -> List<Station> {
+  code = choice.station else return network.names.keys()
+  if not network.names.has(code) {
+    fail Failure { exit_code: bad_input, message: "weekend: there's no station {code}" }
+  }
+
+  [code]
+}
+
+// A clash doesn't hold the posters back, since they promise nothing of the trains that it affects.
+fn print_posters(network: Network, notices_file: cli.File, choice: Choice) -> u8 {
+  stations = chosen_stations(network, choice)
+  notices = read_notices(notices_file, network)
+  clashes = clash.find_all(notices)
+  for found in clashes { io.print_error(found.in_words()) }
+
+  timelines = network.routes.map(route => timeline.of(route, notices))
+  for station in stations { print(layout.text(poster.of(station, timelines), network)) }
+  if clashes.is_empty() { all_is_well } else { needs_attention }
+}
+
 fn check_notices(network: Network, notices_file: cli.File) -> u8 {
   clashes = clash.find_all(read_notices(notices_file, network))
   for found in clashes { print(found.in_words()) }
@@ -85,6 +115,7 @@ fn compare_readers(network: Network, notices_file: cli.File) -> u8 {
 
 fn run(command: Command) -> u8 {
   match command {
+    :posters(network, notices, choice) => print_posters(read_network(network), notices, choice)
     :check(network, notices) => check_notices(read_network(network), notices)
     :compare(network, notices) => compare_readers(read_network(network), notices)
   }

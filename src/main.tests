@@ -63,3 +63,47 @@ test "every unreadable notice is reported" with scenarios {
     }
   })
 }
+
+const old_town_poster: Str = embed "../examples/old-town.txt"
+
+test "posters prints every station's poster, or the one that's asked for" with scenarios {
+  with_examples(() => {
+    expect run_command("posters network notices --station OLD")
+      == CommandResult { stdout: old_town_poster }
+    expect run_command("posters network notices --station MOON")
+      == CommandResult { exit_code: 2, stderr: "weekend: there's no station MOON\n" }
+
+    everything = run_command("posters network notices")
+    expect everything.exit_code == 0 and everything.stdout.contains(old_town_poster)
+    expect everything.stdout.count("\nService at ") == 14
+  })
+}
+
+test "posters reports a clash, and promises nothing of the trains that it affects" with scenarios {
+  with_examples(() => {
+    write_file("notices", clashing_notices)
+    run = run_command("posters network notices --station LIB")
+    expect run.exit_code == 1 and run.stderr == clash_report
+    expect run.stdout.contains(
+      "Sat 9 Jan 2027 12:00 until Sat 9 Jan 2027 18:00\n    Service is NOT CONFIRMED."
+    )
+    expect run.stdout.contains("For Museum: ask staff, as Red northbound is not confirmed.")
+  })
+}
+
+test "no poster is printed if a notice can't be read" with scenarios {
+  with_examples(() => {
+    write_file("notices", "Pink/N a b c")
+    expect run_command("posters network notices")
+      == CommandResult { exit_code: 2, stderr: "notices:1: there's no line Pink\n" }
+  })
+}
+
+test "a station that's on no line still has a poster" with scenarios {
+  with_examples(() => {
+    write_file("network", "station NEW Newton")
+    write_file("notices", "")
+    expect run_command("posters network notices").stdout
+      .ends_with("No line serves this station.\n\n")
+  })
+}

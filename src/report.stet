@@ -19,6 +19,14 @@ pub type Report =
   | passes(arrival: Advice?, missed: List<Advice>)
   | unconfirmed
 
+pub fn Report.advice(self) -> List<Advice> {
+  match self {
+    :stops(_, missed) | :passes(none, missed) => missed
+    :passes(some(arrival), missed) => [arrival] + missed
+    :unconfirmed => []
+  }
+}
+
 // Returns none if there's nothing to tell: trains stop here and go on as usual, or this isn't their
 // station and they don't stop.
 pub fn of(station: Station, route: Route, period: Period) -> Report? {

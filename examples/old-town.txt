@@ -1,0 +1,32 @@
+========================================================================
+Service at Old Town
+========================================================================
+
+Red northbound
+  Sat 9 Jan 2027 06:00 until Sat 9 Jan 2027 12:00
+    Trains do NOT stop here.
+    To get here from Harbor: ride Red northbound to Market, then take
+      Red southbound.
+    For Market, Museum, Library, University, Zoo, Airport: ride Red
+      southbound to Harbor, then take Red northbound.
+  Sat 9 Jan 2027 12:00 until Sat 9 Jan 2027 18:00
+    Trains do NOT stop here.
+    To get here from Harbor: ride Red northbound to Market, then take
+      Red southbound.
+    For Market, University, Zoo: ride Red southbound to Harbor, then
+      take Red northbound.
+    For Museum, Library: ride Red southbound to Harbor, ride Red
+      northbound to University, then take Red southbound.
+    For Airport: doubling back will NOT work.
+  Sat 9 Jan 2027 18:00 until Sun 10 Jan 2027 06:00
+    Trains stop here. Then: Market, Canal Street, University, Zoo,
+      Airport.
+    For Museum, Library: ride Red northbound to University, then take
+      Red southbound.
+  At other times: trains stop here and go on as usual.
+
+Red southbound
+  No changes: trains stop here and go on as usual.
+
+If you double back, finish your journey before the period ends.
+

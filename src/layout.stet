@@ -1,0 +1,102 @@
+// Puts a poster into words, as plain text.
+import unicode
+import unicode/wrapping
+import ./network { Network, Route, Station }
+import ./poster { Poster, Section }
+import ./report { Advice, Report, Way }
+
+const width = 72
+
+pub fn text(poster: Poster, network: Network) -> Text {
+  rule = "=".repeat(width)
+  var page = "{rule}\n{paragraph(0, "Service at {network.name(poster.station)}")}{rule}\n"
+  for section in poster.sections {
+    page.add("\n{section_text(section, poster.station, network)}")
+  }
+
+  if poster.sections.is_empty() { page.add("\nNo line serves this station.\n") }
+  if poster.sections.any(section => section.entries.any(entry => doubles_back(entry.report))) {
+    page.add("\nIf you double back, finish your journey before the period ends.\n")
+  }
+
+  page
+}
+
+fn doubles_back(report: Report) -> Bool {
+  report.advice().any(advice => advice.way is :double_back(_))
+}
+
+fn section_text(section: Section, station: Station, network: Network) -> Text {
+  var out = "{section.route.title()}\n"
+  for entry in section.entries {
+    out.add("  {entry.window.in_words()}\n")
+    for sentence in sentences(entry.report, section.route, network) {
+      out.add(paragraph(4, sentence))
+    }
+  }
+
+  when = if section.entries.is_empty() { "No changes" } else { "At other times" }
+  out + paragraph(2, "{when}: {usual_service(station, section.route)}.")
+}
+
+fn usual_service(station: Station, route: Route) -> Str {
+  if not route.stations.has(station) { return "trains do not stop here" }
+  if route.stations.last() == station { return "trains end here as usual" }
+  "trains stop here and go on as usual"
+}
+
+fn sentences(report: Report, route: Route, network: Network) -> List<Text> {
+  match report {
+    :unconfirmed => ["Service is NOT CONFIRMED. Ask staff before you travel."]
+    :stops(onward, missed) => {
+      next = if onward.is_empty() {
+        "This is the last stop."
+      } else {
+        "Then: {names(onward, network)}."
+      }
+
+      ["Trains stop here. {next}"] + departures(missed, route, network)
+    }
+    :passes(arrival, missed) => {
+      var lines: List<Text> = ["Trains do NOT stop here."]
+      if arrival is some(advice) {
+        lines.push(
+          "To get here from {network.name(advice.from)}: {directions(advice.way, route, network)}."
+        )
+      }
+
+      lines + departures(missed, route, network)
+    }
+  }
+}
+
+// Destinations that are reached in the same way share a sentence.
+fn departures(missed: [Advice], route: Route, network: Network) -> List<Text> {
+  missed.group_by(advice => advice.way).map((way, group) => {
+    "For {names(group.map(advice => advice.to), network)}: {directions(way, route, network)}."
+  })
+}
+
+fn directions(way: Way, route: Route, network: Network) -> Text {
+  ahead = route.title()
+  back = route.reversed().title()
+  match way {
+    :double_back(:ride_past(turn)) => "ride {ahead} to {network.name(turn)}, then take {back}"
+    :double_back(:go_back(turn)) => "ride {back} to {network.name(turn)}, then take {ahead}"
+    :double_back(:go_back_and_past(first, second)) => "ride {back} to {network.name(first)}, ride {ahead} to {network.name(second)}, then take {back}"
+    :impossible => "doubling back will NOT work"
+    :unconfirmed => "ask staff, as {back} is not confirmed"
+  }
+}
+
+fn names(stations: [Station], network: Network) -> Text {
+  stations.map(station => copy network.name(station)).join(", ")
+}
+
+// Wraps the words to the page, with later rows indented a little further than the first.
+fn paragraph(indent: Size, words: Str) -> Text {
+  rows =
+    wrapping.at_spaces(words, F64(width - indent - 2), word => F64(unicode.display_width(word)))
+  margin = " ".repeat(indent)
+  "{margin}{rows.join("\n{margin}  ")}\n"
+}
