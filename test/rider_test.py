@@ -1,0 +1,248 @@
+#!/usr/bin/env python3
+"""Reads the built program's posters as a rider would, and tries every journey on model trains.
+
+The notices are random, and come from the Python writer. The model follows README.md's rules, and
+knows each single notice only through the Python reader.
+"""
+
+import itertools
+import os
+import random
+import re
+import subprocess
+import sys
+from collections import Counter
+from datetime import datetime, timedelta
+from pathlib import Path
+
+sys.path.insert(0, str(Path(__file__).resolve().parent.parent / "python"))
+import shorthand
+from shorthand import OPPOSITE, Line, Notice
+
+# Each station's code and name are one letter. Blue runs the other way round from Red, and Pink
+# crosses Blue at X, so a train that takes two diversions can call there twice.
+LINES = {
+    "Red": Line("N", list("ABCDEFGH")),
+    "Blue": Line("E", list("WEYXB")),
+    "Green": Line("N", list("ACZEG")),
+    "Pink": Line("S", list("HXVF")),
+}
+STATIONS = sorted({station for line in LINES.values() for station in line.stations})
+WORDS = {"N": "northbound", "S": "southbound", "E": "eastbound", "W": "westbound"}
+HOURS = [datetime(2027, 1, 9, 21) + timedelta(hours=hour) for hour in range(7)]
+PERIOD = r"(\w+ \d+ \w+ \d+ \d\d:\d\d) until (\w+ \d+ \w+ \d+ \d\d:\d\d)"
+
+
+def title(line, heading):
+    return f"{line} {WORDS[heading]}"
+
+
+USUAL, REVERSE = {}, {}
+for name, line in LINES.items():
+    there, back = title(name, line.heading), title(name, OPPOSITE[line.heading])
+    USUAL |= {there: line.stations, back: line.stations[::-1]}
+    REVERSE |= {there: back, back: there}
+
+seen = Counter()  # What the random weekends have exercised.
+
+
+def random_notice(rng):
+    name = rng.choice(["Red", "Red", *LINES])
+    heading = rng.choice([LINES[name].heading, OPPOSITE[LINES[name].heading]])
+    change = rng.choice(["SKIP", "SKIP", "ONLY", "VIA", "VIA"])
+    start, end = sorted(rng.sample(HOURS, 2))
+    while True:
+        first, last = rng.choices(LINES[name].stations, k=2)
+        host = rng.choice(list(LINES)) if change == "VIA" else None
+        notice = Notice(name, heading, first, last, start, end, change, host)
+        try:
+            return notice, shorthand.write(notice, LINES)
+        except shorthand.BadNotice:
+            pass
+
+
+# The model.
+
+
+def route_of(notice):
+    return title(notice.line, notice.heading)
+
+
+def between(stations, first, last):
+    return stations[stations.index(first) : stations.index(last) + 1]
+
+
+def track(notice):
+    return set(itertools.pairwise(between(USUAL[route_of(notice)], notice.first, notice.last)))
+
+
+def detour(notice):
+    return [stop for stop in shorthand.stops(notice, LINES) if stop not in USUAL[route_of(notice)]]
+
+
+def contradict(a, b):
+    if route_of(a) != route_of(b):
+        return False
+    if a.change == b.change == "ONLY":
+        return not track(a) & track(b)
+    if a.change == b.change == "VIA":
+        return bool(track(a) & track(b)) and (track(a), a.host) != (track(b), b.host)
+    if a.change != "ONLY":
+        return b.change == "ONLY" and contradict(b, a)
+    usual = USUAL[route_of(a)]
+    return not {a.first, a.last} - {usual[0], usual[-1]} <= set(shorthand.stops(b, LINES))
+
+
+def is_skipped_by_host(station, diversion, in_force):
+    for skip in in_force:
+        if skip.change == "SKIP" and skip.line == diversion.host:
+            same_way = between(USUAL[route_of(skip)], diversion.first, diversion.last)
+            if same_way and station not in shorthand.stops(skip, LINES):
+                return True
+    return False
+
+
+def model_stops(route, in_force):
+    """Returns None if the route's notices contradict each other."""
+    own = [notice for notice in in_force if route_of(notice) == route]
+    if any(contradict(a, b) for a, b in itertools.combinations(own, 2)):
+        return None
+
+    stops = []
+    for station in USUAL[route]:
+        if all(station in shorthand.stops(notice, LINES) for notice in own):
+            stops.append(station)
+        for via in [n for n in own if n.change == "VIA" and n.first == station][:1]:
+            if all(track(via) <= track(n) for n in own if n.change == "ONLY"):
+                stops += [s for s in detour(via) if not is_skipped_by_host(s, via, in_force)]
+    return stops
+
+
+def onward(stops, station):
+    return stops[stops.index(station) + 1 :] if station in stops else []
+
+
+# The rider.
+
+
+def read_time(text):
+    return datetime.strptime(text, "%a %d %b %Y %H:%M")
+
+
+def read_posters(text):
+    """Returns the sentences for each station, route and hour that the posters give a period."""
+    sentences = {}
+    for row in text.replace("\n      ", " ").splitlines():
+        if row.startswith("Service at "):
+            station = row.removeprefix("Service at ")
+        elif row in USUAL:
+            route = row
+        elif period := re.fullmatch(f"  {PERIOD}", row):
+            entry = []
+            for hour in HOURS:
+                if read_time(period[1]) <= hour < read_time(period[2]):
+                    assert sentences.setdefault((station, route, hour), entry) is entry, "overlap"
+        elif row.startswith("    "):
+            entry.append(row.strip())
+    return sentences
+
+
+def follow(directions, start, end, route, trains):
+    ahead, back = trains[route], trains[REVERSE[route]]
+    if back is None:
+        assert directions == f"ask staff, as {REVERSE[route]} is not confirmed"
+        seen["unconfirmed return"] += 1
+    elif directions == "doubling back will NOT work":
+        starts = [start, *onward(back, start)]
+        turns = [stop for station in starts for stop in onward(ahead, station)]
+        assert end not in turns and not any(end in onward(back, turn) for turn in turns)
+        seen["impossible"] += 1
+    else:
+        legs = re.findall(r"(?:ride|take) (\w+ \w+)(?: to (\w))?", directions)
+        for train, leave in legs:
+            assert (leave or end) in onward(trains[train], start), f"can't ride {train} from {start}"
+            start = leave or end
+        assert start == end
+        seen[f"{len(legs)} trains"] += 1
+
+
+def check_entry(sentences, station, route, trains):
+    usual, stops = USUAL[route], trains[route]
+    if stops is None:
+        unconfirmed = ["Service is NOT CONFIRMED. Ask staff before you travel."]
+        assert sentences == unconfirmed or (sentences is None and station not in usual)
+        seen["unconfirmed"] += 1
+        return
+    if sentences is None:
+        assert (station in stops) == (station in usual)
+        assert onward(stops, station) == onward(usual, station)
+        return
+
+    reached = onward(stops, station)
+    if station not in stops:
+        assert sentences[0] == "Trains do NOT stop here."
+    elif reached:
+        assert sentences[0] == f"Trains stop here. Then: {', '.join(reached)}."
+    else:
+        assert sentences[0] == "Trains stop here. This is the last stop."
+    seen["diverted here"] += station not in usual
+
+    has_arrival = False
+    for sentence in sentences[1:]:
+        if arrival := re.fullmatch(r"To get here from (\w): (.*)\.", sentence):
+            follow(arrival[2], arrival[1], station, route, trains)
+            has_arrival = True
+        else:
+            destinations, directions = re.fullmatch(r"For (.*): (.*)\.", sentence).groups()
+            for destination in destinations.split(", "):
+                follow(directions, station, destination, route, trains)
+                reached.append(destination)
+    assert set(onward(usual, station)) <= set(reached), "a destination was left out"
+    assert has_arrival == (station not in stops and any(station in onward(usual, s) for s in stops))
+
+
+def check_clashes(report, notices):
+    expected = [
+        (max(a.start, b.start), min(a.end, b.end), i, j)
+        for (i, a), (j, b) in itertools.combinations(enumerate(notices, 1), 2)
+        if contradict(a, b) and max(a.start, b.start) < min(a.end, b.end)
+    ]
+    found = re.findall(rf"Clash from {PERIOD}: .*\n  line (\d+): .*\n  line (\d+): ", report)
+    assert [(read_time(a), read_time(b), int(i), int(j)) for a, b, i, j in found] == expected
+    return bool(expected)
+
+
+def check_weekend(notices):
+    command = [os.environ["PROGRAM"], "posters", "network", "notices"]
+    run = subprocess.run(command, capture_output=True, text=True)
+    assert run.returncode == (1 if check_clashes(run.stderr, notices) else 0), run.stderr
+
+    posters = read_posters(run.stdout)
+    for hour in HOURS:
+        in_force = [notice for notice in notices if notice.start <= hour < notice.end]
+        trains = {route: model_stops(route, in_force) for route in USUAL}
+        seen["calls twice"] += any(stops and len(set(stops)) < len(stops) for stops in trains.values())
+        for station, route in itertools.product(STATIONS, USUAL):
+            check_entry(posters.get((station, route, hour)), station, route, trains)
+
+
+def main():
+    records = [f"station {station} {station}" for station in STATIONS]
+    records += [f"line {name} {line.heading} {' '.join(line.stations)}" for name, line in LINES.items()]
+    Path("network").write_text("\n".join(records))
+
+    for seed in range(200):
+        rng = random.Random(seed)
+        notices, codes = zip(*(random_notice(rng) for _ in range(rng.randint(1, 12))))
+        Path("notices").write_text("\n".join(codes))
+        try:
+            check_weekend(notices)
+        except AssertionError as error:
+            error.add_note("\n".join(["The notices were:", *codes]))
+            raise
+
+    print(dict(seen))
+    assert len(+seen) == 7, "the weekends no longer exercise every kind of case"
+
+
+main()
