@@ -108,7 +108,7 @@ fn compare_readers(network: Network, notices_file: cli.File) -> u8 {
   found = compare.disagreements(sources, network)
   for disagreement in found { print(disagreement.in_words()) }
   print(
-    "The readers agree on {sources.size - found.size} of {sources.size.with_noun("notice", "notices")}."
+    "The readers agree on {(sources.size - found.size).with_commas()} of {sources.size.with_noun("notice", "notices")}."
   )
   if found.is_empty() { all_is_well } else { needs_attention }
 }
