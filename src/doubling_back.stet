@@ -41,7 +41,13 @@ pub fn find_plan(ahead: [Station], back: [Station], from: Station, to: Station) 
 
   if interchange(ahead, back, from, to) is some(turn) { return :ride_past(turn) }
   if interchange(back, ahead, from, to) is some(turn) { return :go_back(turn) }
-  for first in stops_after(back, from) {
+
+  // If going all the way back doesn't help, then no nearer station will. Trying each would be slow.
+  behind = stops_after(back, from)
+  furthest = try ahead.first_where(station => behind.has(station))
+  if interchange(ahead, back, furthest, to) is none { return none }
+
+  for first in behind {
     if interchange(ahead, back, first, to) is some(second) {
       return :go_back_and_past(first, second)
     }
