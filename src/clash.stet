@@ -13,6 +13,8 @@ pub data Clash { notices: (Record, Record), period: Window, reason: Reason }
 
 // Says why two notices couldn't be in force together, whatever their windows are.
 pub fn contradiction(a: Notice, b: Notice) -> Reason? {
+  claim if a.route != b.route or a == b { result is none }
+
   if a.route != b.route { return none }
 
   share_track = max(a.first, b.first) < min(a.last, b.last)
@@ -26,6 +28,10 @@ pub fn contradiction(a: Notice, b: Notice) -> Reason? {
   }
 }
 
+pub proof fn order_is_ignored(a: Notice, b: Notice) {
+  claim contradiction(a, b) == contradiction(b, a)
+}
+
 // An end that the line has anyway isn't something that the shortening asks for.
 fn removes_new_end(notice: Notice, shortening: Notice) -> Bool {
   (shortening.first > 0 and notice.removes(shortening.first))
@@ -33,12 +39,32 @@ fn removes_new_end(notice: Notice, shortening: Notice) -> Bool {
 }
 
 fn between(a: Notice, b: Notice) -> Clash? {
+  claim if result is some(clash) { clash.notices == (a.source, b.source) }
+
+  // The period is just the time when contradictory notices are both in force.
+  claim every moment: Moment {
+    (result is some(clash) and clash.period.has(moment))
+      == (contradiction(a, b) is not none and a.window.has(moment) and b.window.has(moment))
+  }
+
   period = try a.window.overlap(b.window)
   Clash { notices: (a.source, b.source), period, reason: try contradiction(a, b) }
 }
 
 // Returns a clash for each contradictory pair, in the order of the file.
 pub fn find_all(notices: [Notice]) -> List<Clash> {
+  claim every i in 0..notices.size {
+    every j in i + 1..notices.size {
+      if between(notices[i], notices[j]) is some(clash) { result.has(clash) }
+    }
+  }
+
+  claim every clash in result {
+    any a in notices {
+      any b in notices { between(a, b) == clash }
+    }
+  }
+
   var clashes = List<Clash>()
   for index, notice in notices {
     clashes.append(notices[index + 1..].filter_map(later => between(notice, later)))

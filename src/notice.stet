@@ -21,12 +21,18 @@ pub data Notice {
   change: Change,
 }
   where first <= last < route.stations.size,
+    first < last or change is :skip,
     if change is :via(detour) {
       every station in detour.stations { not route.stations.has(station) }
     }
 
 // Whether this notice takes away its trains' stop at this position on their route.
 pub fn Notice.removes(self, position: Int) -> Bool {
+  // A station that's skipped, cut off or bypassed loses its stop.
+  claim if @change is :skip and @first <= position <= @last { result }
+  claim if @change is :only { result == not (@first <= position <= @last) }
+  claim if @change is :via(_) and @first < position < @last { result }
+
   match @change {
     :skip => @first <= position <= @last
     :only => position < @first or position > @last

@@ -15,6 +15,18 @@ pub fn of(route: Route, in_force: [Notice]) -> Service {
 
 // Returns the stops in order. That has no meaning if two of the route's notices contradict.
 pub fn stops(route: Route, in_force: [Notice]) -> List<Station> {
+  // Trains stop at one of their own stations unless one of their own notices takes the stop away.
+  claim every position, station in route.stations {
+    result.has(station)
+      == not in_force.any(notice => notice.route == route and notice.removes(position))
+  }
+
+  // They stop anywhere else only if a notice diverts them there.
+  claim every station in result {
+    route.stations.has(station)
+      or in_force.any(notice => notice.route == route and notice.diverts_through(station))
+  }
+
   combine(
     route,
     in_force.filter(notice => notice.route == route),
@@ -22,10 +34,42 @@ pub fn stops(route: Route, in_force: [Notice]) -> List<Station> {
   )
 }
 
+// Wherever it comes in the list, a notice for one direction has no effect on the other.
+pub proof fn other_direction_is_left_alone(
+  route: Route,
+  before: [Notice],
+  notice: Notice,
+  after: [Notice],
+  with_it: [Notice],
+  without_it: [Notice],
+) {
+  require notice.route.line == route.line and notice.route.heading != route.heading
+  require with_it == before + [notice] + after, without_it == before + after
+
+  claim of(route, with_it) == of(route, without_it)
+}
+
 // The line's other direction is in neither list, so it can't affect the answer.
 fn combine(route: Route, own: [Notice], other_lines: [Notice]) -> List<Station> {
+  proved require every notice in own { notice.route == route }
+  claim every at, station in route.stations {
+    result.has(station) == not own.any(notice => notice.removes(at))
+  }
+
+  claim every stop in result {
+    route.stations.has(stop) or own.any(notice => notice.diverts_through(stop))
+  }
+
   var stops = List<Station>()
   for position, station in route.stations {
+    invariant every at, each_station in route.stations {
+      stops.has(each_station) == (at < position and not own.any(notice => notice.removes(at)))
+    }
+
+    invariant every stop in stops {
+      route.stations.has(stop) or own.any(notice => notice.diverts_through(stop))
+    }
+
     if not own.any(notice => notice.removes(position)) { stops.push(station) }
     stops.extend(detour_stops(position, own, other_lines))
   }
@@ -35,6 +79,10 @@ fn combine(route: Route, own: [Notice], other_lines: [Notice]) -> List<Station> 
 
 // Returns the stops on borrowed track that come just after this position.
 fn detour_stops(position: Int, own: [Notice], other_lines: [Notice]) -> List<Station> {
+  claim every stop in result {
+    own.any(notice => notice.diverts_through(stop) and not notice.route.stations.has(stop))
+  }
+
   diversion =
     own.first_where(notice => notice.first == position and notice.change is :via(_)) else return []
   :via(detour) = diversion.change else panic("only diversions were searched for")
