@@ -24,10 +24,25 @@ pub fn of(station: Station, timelines: [Timeline]) -> Poster {
   Poster { station, sections }
 }
 
+// The entry's report is the one for every moment that it covers.
+spec fn is_backed(entry: Entry, station: Station, timeline: Timeline) -> Bool {
+  every moment: Moment {
+    if entry.window.has(moment) {
+      any period in timeline.periods {
+        period.window.has(moment) and report.of(station, timeline.route, period) == entry.report
+      }
+    }
+  }
+}
+
 // Neighboring periods that look the same from this station make one entry.
 fn entries_for(station: Station, timeline: Timeline) -> List<Entry> {
+  claim every entry in result { is_backed(entry, station, timeline) }
+
   var entries = List<Entry>()
   for period in timeline.periods {
+    invariant every entry in entries { is_backed(entry, station, timeline) }
+
     found = report.of(station, timeline.route, period) else continue
     if edit entries.last() is some(last)
         and last.window.end == period.window.start

@@ -1,5 +1,5 @@
 // What riders at one station need to know about one route during one period.
-import ./doubling_back { Plan, find_plan, stops_after }
+import ./doubling_back { Plan, carries, find_plan, stops_after, works }
 import ./network { Route, Station }
 import ./service { Service }
 import ./timeline { Period }
@@ -27,9 +27,58 @@ pub fn Report.advice(self) -> List<Advice> {
   }
 }
 
+// Every train in a plan stops where the rider boards and leaves it, and riders are only told that
+// it's impossible if no plan works.
+spec fn is_right(advice: Advice, ahead: [Station], other_direction: Service) -> Bool {
+  :stops_at(back) = other_direction else return advice.way is :unconfirmed
+  match advice.way {
+    :double_back(plan) => works(plan, ahead, back, advice.from, advice.to)
+    :impossible => every plan: Plan { not works(plan, ahead, back, advice.from, advice.to) }
+    :unconfirmed => false
+  }
+}
+
+spec fn is_true(report: Report, station: Station, period: Period) -> Bool {
+  :stops_at(ahead) = period.ahead else return report is :unconfirmed
+  match report {
+    :stops(onward, missed) => ahead.has(station)
+      and (every to in onward { carries(ahead, station, to) })
+      and every advice in missed {
+        advice.from == station and is_right(advice, ahead, period.back)
+      }
+    :passes(arrival, missed) => not ahead.has(station)
+      and (if arrival is some(advice) {
+        advice.to == station and is_right(advice, ahead, period.back)
+      })
+      and every advice in missed {
+        advice.from == station and is_right(advice, ahead, period.back)
+      }
+    :unconfirmed => false
+  }
+}
+
+// A rider who's going to `to` learns what to do, or can do as usual if there's no report.
+spec fn covers(report: Report?, station: Station, to: Station, period: Period) -> Bool {
+  match report {
+    none => period.ahead is :stops_at(ahead) and carries(ahead, station, to)
+    some(:stops(onward, missed)) => onward.has(to) or missed.any(advice => advice.to == to)
+    some(:passes(_, missed)) => missed.any(advice => advice.to == to)
+    some(:unconfirmed) => true
+  }
+}
+
 // Returns none if there's nothing to tell: trains stop here and go on as usual, or this isn't their
 // station and they don't stop.
 pub fn of(station: Station, route: Route, period: Period) -> Report? {
+  claim if result is some(report) { is_true(report, station, period) }
+  claim if result is none and route.stations.has(station) {
+    period.ahead is :stops_at(ahead) and ahead.has(station)
+  }
+
+  claim every to: Station {
+    if carries(route.stations, station, to) { covers(result, station, to, period) }
+  }
+
   position = try position_of(station, route, period)
   :stops_at(ahead) = period.ahead else return :unconfirmed
 
@@ -58,6 +107,8 @@ fn position_of(station: Station, route: Route, period: Period) -> Int? {
 }
 
 fn advise(ahead: [Station], other_direction: Service, from: Station, to: Station) -> Advice {
+  claim result.from == from and result.to == to and is_right(result, ahead, other_direction)
+
   :stops_at(back) = other_direction else return Advice { from, to, way: :unconfirmed }
   plan = find_plan(ahead, back, from, to) else return Advice { from, to, way: :impossible }
   Advice { from, to, way: :double_back(plan) }

@@ -45,10 +45,36 @@ fn bearing_on(line: Str, notices: [Notice]) -> List<Notice> {
 
 // Cuts time wherever a notice starts or ends.
 fn steady_windows(notices: [Notice]) -> List<Window> {
+  // A notice is in force for the whole of a window, or for none of it.
+  claim every window in result {
+    every notice in notices {
+      every moment: Moment {
+        if window.has(moment) { notice.window.has(moment) == notice.window.has(window.start) }
+      }
+    }
+  }
+
+  // None of a notice's time is left out.
+  claim every notice in notices {
+    every moment: Moment {
+      if notice.window.has(moment) { result.any(window => window.has(moment)) }
+    }
+  }
+
   edges =
     (notices.map(notice => notice.window.start) + notices.map(notice => notice.window.end)).sorted()
   var windows = List<Window>()
+  prove every notice in notices {
+    edges.has(notice.window.start) and edges.has(notice.window.end)
+  }
+
   for index in 1..edges.size {
+    invariant every moment: Moment {
+      if edges.size > 0 and edges[0] <= moment < edges[index - 1] {
+        windows.any(window => window.has(moment))
+      }
+    }
+
     (start, end) = (edges[index - 1], edges[index])
     if start < end { windows.push(Window { start, end }) }
   }
