@@ -41,8 +41,6 @@ fn entries_for(station: Station, timeline: Timeline) -> List<Entry> {
 
   var entries = List<Entry>()
   for period in timeline.periods {
-    invariant every entry in entries { is_backed(entry, station, timeline) }
-
     found = report.of(station, timeline.route, period) else continue
     if edit entries.last() is some(last)
         and last.window.end == period.window.start

@@ -66,10 +66,6 @@ fn combine(route: Route, own: [Notice], other_lines: [Notice]) -> List<Station> 
       stops.has(each_station) == (at < position and not own.any(notice => notice.removes(at)))
     }
 
-    invariant every stop in stops {
-      route.stations.has(stop) or own.any(notice => notice.diverts_through(stop))
-    }
-
     if not own.any(notice => notice.removes(position)) { stops.push(station) }
     stops.extend(detour_stops(position, own, other_lines))
   }

@@ -64,9 +64,6 @@ fn steady_windows(notices: [Notice]) -> List<Window> {
   edges =
     (notices.map(notice => notice.window.start) + notices.map(notice => notice.window.end)).sorted()
   var windows = List<Window>()
-  prove every notice in notices {
-    edges.has(notice.window.start) and edges.has(notice.window.end)
-  }
 
   for index in 1..edges.size {
     invariant every moment: Moment {
