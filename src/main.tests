@@ -1,5 +1,6 @@
 // These tests run the real main on a simulated machine.
 import server/scenarios { CommandResult, run_command, write_file }
+import ./old_reader { OldReader }
 
 const example_network: [u8] = embed "../examples/network.txt"
 const example_notices: [u8] = embed "../examples/notices.txt"
@@ -16,6 +17,21 @@ test "compare finds that the readers agree on the examples" with scenarios {
   with_examples(() => {
     expect run_command("compare network notices")
       == CommandResult { stdout: "The readers agree on 4 of 4 notices.\n" }
+  })
+}
+
+test "compare exits with 1 if the readers disagree" with scenarios {
+  OldReader.read_each.answer_next([none, none, none, none])
+  with_examples(() => {
+    run = run_command("compare network notices")
+    expect run.exit_code == 1 and run.stdout.starts_with("The readers disagree on line 2: ")
+    expect run.stdout.ends_with("The readers agree on 0 of 4 notices.\n")
+  })
+}
+
+test "a wrong command line exits with 2" with scenarios {
+  with_examples(() => {
+    expect run_command(each("", "print", "check network")).exit_code == 2
   })
 }
 

@@ -28,10 +28,10 @@ pub data Notice {
 
 // Whether this notice takes away its trains' stop at this position on their route.
 pub fn Notice.removes(self, position: Int) -> Bool {
-  // A station that's skipped, cut off or bypassed loses its stop.
-  claim if @change is :skip and @first <= position <= @last { result }
+  // A station that's skipped, cut off or bypassed loses its stop, and no other does.
+  claim if @change is :skip { result == (@first <= position <= @last) }
   claim if @change is :only { result == not (@first <= position <= @last) }
-  claim if @change is :via(_) and @first < position < @last { result }
+  claim if @change is :via(_) { result == (@first < position < @last) }
 
   match @change {
     :skip => @first <= position <= @last

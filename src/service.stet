@@ -8,6 +8,10 @@ pub type Service =
   | unconfirmed  // The route's notices contradict each other, so nobody can say where it stops.
 
 pub fn of(route: Route, in_force: [Notice]) -> Service {
+  claim if result is :stops_at(found) { found == stops(route, in_force) }
+  claim (result is :unconfirmed)
+    == in_force.any(a => a.route == route and in_force.any(b => contradiction(a, b) is not none))
+
   own = in_force.filter(notice => notice.route == route)
   if own.any(a => own.any(b => contradiction(a, b) is not none)) { return :unconfirmed }
   :stops_at(stops(route, in_force))
