@@ -28,3 +28,8 @@
 
 - A line is one row of stations, with no branches or loops. Give a branch a line of its own.
 - Advice keeps to one line. Other lines that stop at the station have their own part of the poster.
+- Advice uses as few changes of train as it can, each at the nearest station that will do.
+- If one direction's notices clash, the other's stops are still shown, but in place of doubling back
+  its riders are told to ask staff.
+- Three notices that all contradict each other are reported as three pairs.
+- Posters show stations by name, so stations that a rider could confuse need different names.
