@@ -6,6 +6,7 @@ import ./network { Station }
 
 // Each case holds the stations where the rider changes trains.
 pub type Plan =
+  | take_back                           // back all the way, where two diversions cross
   | ride_past(Station)                  // ahead, and then back
   | go_back(Station)                    // back, and then ahead
   | go_back_and_past(Station, Station)  // back, ahead, and back again
@@ -25,6 +26,7 @@ pub spec fn works(
   to: Station,
 ) -> Bool {
   match plan {
+    :take_back => carries(back, from, to)
     :ride_past(turn) => carries(ahead, from, turn) and carries(back, turn, to)
     :go_back(turn) => carries(back, from, turn) and carries(ahead, turn, to)
     :go_back_and_past(first, second) =>
@@ -39,6 +41,7 @@ pub fn find_plan(ahead: [Station], back: [Station], from: Station, to: Station) 
     every plan: Plan { not works(plan, ahead, back, from, to) }
   }
 
+  if stops_after(back, from).has(to) { return :take_back }
   if interchange(ahead, back, from, to) is some(turn) { return :ride_past(turn) }
   if interchange(back, ahead, from, to) is some(turn) { return :go_back(turn) }
 

@@ -14,6 +14,10 @@ test "a rider can change on a diversion that both directions take" {
   expect plan_for("ABXE", "EXDBA") == :ride_past("X")
 }
 
+test "a rider doesn't change at all if the other direction goes straight there" {
+  expect plan_for(each("ABEF", "AB", "ABCBE"), "FBEDCA") == :take_back
+}
+
 test "there's no plan if a train on the way wouldn't stop" {
   expect plan_for("ABC", "EDCBA") is none
   expect plan_for("ABCE", "ECBA") is none

@@ -81,6 +81,7 @@ fn directions(way: Way, route: Route, network: Network) -> Text {
   ahead = route.title()
   back = route.reversed().title()
   match way {
+    :double_back(:take_back) => "take {back}"
     :double_back(:ride_past(turn)) => "ride {ahead} to {network.name(turn)}, then take {back}"
     :double_back(:go_back(turn)) => "ride {back} to {network.name(turn)}, then take {ahead}"
     :double_back(:go_back_and_past(first, second)) => "ride {back} to {network.name(first)}, ride {ahead} to {network.name(second)}, then take {back}"

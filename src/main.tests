@@ -1,6 +1,7 @@
 // These tests run the real main on a simulated machine.
 import server/scenarios { CommandResult, run_command, write_file }
 import ./old_reader { OldReader }
+import ./samples { weekend }
 
 const example_network: [u8] = embed "../examples/network.txt"
 const example_notices: [u8] = embed "../examples/notices.txt"
@@ -121,5 +122,15 @@ test "a station that's on no line still has a poster" with scenarios {
     write_file("notices", "")
     expect run_command("posters network notices").stdout
       .ends_with("No line serves this station.\n\n")
+  })
+}
+
+test "where two diversions cross, a rider is told to take the other direction" with scenarios {
+  with_examples(() => {
+    stations = "ABCDX".chars.map(letter => "station {letter} {letter}\n").join("")
+    write_file("network", "{stations}line Red N A B C D\nline Blue N A X C\nline Pink N C X D")
+    write_file("notices", "Red/N A-C {weekend} VIA/Blue\nRed/S D-C {weekend} VIA/Pink")
+    expect run_command("posters network notices --station X").stdout
+      .contains("Trains stop here. Then: C, D.\n    For B: take Red southbound.\n")
   })
 }

@@ -147,18 +147,37 @@ def read_posters(text):
     return sentences
 
 
+def journeys(train, start, end, count, trains):
+    """Yields each way to get there on `count` trains, with the nearest changes first."""
+    for stop in onward(trains[train], start):
+        if count > 1:
+            for rest in journeys(REVERSE[train], stop, end, count - 1, trains):
+                yield [(train, stop), *rest]
+        elif stop == end:
+            yield [(train, end)]
+
+
+def best_journey(start, end, route, trains):
+    for count, train in itertools.product([1, 2, 3], [route, REVERSE[route]]):
+        for journey in journeys(train, start, end, count, trains):
+            return journey
+    return None
+
+
 def follow(directions, start, end, route, trains):
-    ahead, back = trains[route], trains[REVERSE[route]]
-    if back is None:
+    if trains[REVERSE[route]] is None:
         assert directions == f"ask staff, as {REVERSE[route]} is not confirmed"
         seen["unconfirmed return"] += 1
-    elif directions == "doubling back will NOT work":
-        starts = [start, *onward(back, start)]
-        turns = [stop for station in starts for stop in onward(ahead, station)]
-        assert end not in turns and not any(end in onward(back, turn) for turn in turns)
+        return
+
+    best = best_journey(start, end, route, trains)
+    problem = f"{start} to {end}: the poster says {directions!r}, but the best is {best}"
+    if directions == "doubling back will NOT work":
+        assert best is None, problem
         seen["impossible"] += 1
     else:
         legs = re.findall(r"(?:ride|take) (\w+ \w+)(?: to (\w))?", directions)
+        assert [(train, leave or end) for train, leave in legs] == best, problem
         for train, leave in legs:
             assert (leave or end) in onward(trains[train], start), f"can't ride {train} from {start}"
             start = leave or end
@@ -242,7 +261,7 @@ def main():
             raise
 
     print(dict(seen))
-    assert len(+seen) == 7, "the weekends no longer exercise every kind of case"
+    assert len(+seen) == 8, "the weekends no longer exercise every kind of case"
 
 
 main()
