@@ -8,7 +8,7 @@ fn compare_codes(codes: [Text]) -> List<Disagreement> {
 test "the readers agree on every route, stretch and change in the town" {
   var codes = List<Text>()
   for route in ["Red/N", "Red/S", "Red/E", "Blue/E", "Blue/W", "Green/N", "Green/S"] {
-    for change in ["SKIP", "ONLY", "VIA/Red", "VIA/Blue", "VIA/Green", "VIA/Pink"] {
+    for change in ["SKIP", "ONLY", "VIA/Red", "VIA/Blue", "VIA/Green", "VIA/Pink", "VIA/Gray"] {
       for first in town().names.keys() {
         codes.push("{route} {first} {weekend} {change}")
         codes.append(town().names.keys().map(last => "{route} {first}-{last} {weekend} {change}"))

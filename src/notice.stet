@@ -23,7 +23,8 @@ pub data Notice {
   where first <= last < route.stations.size,
     first < last or change is :skip,
     if change is :via(detour) {
-      every station in detour.stations { not route.stations.has(station) }
+      detour.host.line != route.line
+        and every station in detour.stations { not route.stations.has(station) }
     }
 
 // Whether this notice takes away its trains' stop at this position on their route.
@@ -49,6 +50,9 @@ pub fn Notice.skips(self, route: Route, station: Station) -> Bool {
 pub fn Notice.cuts_off(self, other: Notice) -> Bool {
   @change is :only and (other.first < @first or other.last > @last)
 }
+
+// Whether this is a diversion that leaves its line at this position.
+pub fn Notice.diverts_at(self, position: Int) -> Bool { @change is :via(_) and @first == position }
 
 // Whether this is a diversion that takes trains through the station, on another line's track.
 pub fn Notice.diverts_through(self, station: Station) -> Bool {

@@ -8,8 +8,13 @@ fn poster_at(station: Station, notices: [Notice]) -> Poster {
 
 test "a poster has the station's own routes, and those that are diverted to it" {
   sections = poster_at("X", [on_saturday("Red/S E-B VIA/Blue", 6, 8)]).sections
-  expect sections.map(section => (section.route.title(), section.entries.size))
-    == [("Red southbound", 1), ("Blue eastbound", 0), ("Blue westbound", 0)]
+  expect sections.map(section => (section.route.title(), section.entries.size)) == [
+    ("Red southbound", 1),
+    ("Blue eastbound", 0),
+    ("Blue westbound", 0),
+    ("Pink southbound", 0),
+    ("Pink northbound", 0),
+  ]
 }
 
 test "periods are joined if they touch and look the same from the station" {

@@ -23,7 +23,7 @@ fn refusal(code: Str) -> Text {
 test refusal {
   "Red/N B *"                                => "expected a route, a stretch, a window and a change"
   "Red B * SKIP"                             => "Red isn't LINE/DIRECTION"
-  "Pink/N B * SKIP"                          => "there's no line Pink"
+  "Gray/N B * SKIP"                          => "there's no line Gray"
   "Red/E B * SKIP"                           => "Red has no direction E"
   "Red/N B-X * SKIP"                         => "X isn't on Red"
   "Red/N C-B * SKIP"                         => "C-B runs against the direction of travel"

@@ -101,8 +101,8 @@ pub fn of(station: Station, route: Route, period: Period) -> Report? {
 fn position_of(station: Station, route: Route, period: Period) -> Int? {
   route.stations.find(station)
     else period.diversions
-      .filter(notice => notice.diverts_through(station))
-      .map(notice => notice.first)
+      .filter(diversion => diversion.stations.has(station))
+      .map(diversion => diversion.junction)
       .min()
 }
 

@@ -34,6 +34,13 @@ test "a station on a diversion hears of it only if the trains stop" {
   expect red_north_at("W", "Red/N B-E VIA/Blue") is none
 }
 
+test "a station on two diversions takes its place from the one that stops there" {
+  both = "Red/N B-E VIA/Blue, Red/N E-G VIA/Pink, Red/S E SKIP"
+  first_is_no_stop = each("Blue/W X SKIP", "Red/N E-G ONLY")
+  expect red_north_at("X", "{both}, {first_is_no_stop}")
+    == :stops(["G"], [by("X", "F", :ride_past("G"))])
+}
+
 test "nothing is promised of a direction whose notices clash" {
   expect red_north_at(each("A", "X"), "Red/N B-E VIA/Blue, Red/N A-D ONLY") == :unconfirmed
   expect red_north_at("E", "Red/N F SKIP, Red/S G-C ONLY, Red/S C SKIP")

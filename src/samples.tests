@@ -7,9 +7,12 @@ import ./records { Record }
 import ./window { Window }
 
 // Each station is a letter. Blue runs the other way round from Red, and Green is an express.
+// Pink crosses Blue at X.
 pub fn town() -> Network {
   stations = "ABCDEFGWXYZ".chars.map(letter => "station {letter} Stop {letter}\n").join("")
-  Network.parse("{stations}line Red N A B C D E F G\nline Blue E W E Y X B\nline Green N A C Z E G")
+  Network.parse(
+    "{stations}line Red N A B C D E F G\nline Blue E W E Y X B\nline Green N A C Z E G\nline Pink S G X E"
+  )
 }
 
 pub fn town_route(code: Str) -> Route {

@@ -31,11 +31,32 @@ pub fn stops(route: Route, in_force: [Notice]) -> List<Station> {
       or in_force.any(notice => notice.route == route and notice.diverts_through(station))
   }
 
-  combine(
-    route,
-    in_force.filter(notice => notice.route == route),
-    in_force.filter(notice => notice.route.line != route.line),
-  )
+  own = in_force.filter(notice => notice.route == route)
+  var found = List<Station>()
+  for position, station in route.stations {
+    invariant every at, each_station in route.stations {
+      found.has(each_station) == (at < position and not own.any(notice => notice.removes(at)))
+    }
+
+    if not own.any(notice => notice.removes(position)) { found.push(station) }
+    if own.first_where(notice => notice.diverts_at(position)) is some(diversion) {
+      found.extend(borrowed_stops(diversion, in_force))
+    }
+  }
+
+  found
+}
+
+// Returns the stops that a diversion's trains make on the track that they borrow.
+pub fn borrowed_stops(diversion: Notice, in_force: [Notice]) -> List<Station> {
+  claim every stop in result { diversion.diverts_through(stop) }
+
+  :via(detour) = diversion.change else return []
+  if in_force.any(notice => notice.cuts_off(diversion) and notice.route == diversion.route) {
+    return []
+  }
+
+  detour.stations.filter(station => not in_force.any(notice => notice.skips(detour.host, station)))
 }
 
 // Wherever it comes in the list, a notice for one direction has no effect on the other.
@@ -51,43 +72,4 @@ pub proof fn other_direction_is_left_alone(
   require with_it == before + [notice] + after, without_it == before + after
 
   claim of(route, with_it) == of(route, without_it)
-}
-
-// The line's other direction is in neither list, so it can't affect the answer.
-fn combine(route: Route, own: [Notice], other_lines: [Notice]) -> List<Station> {
-  proved require every notice in own { notice.route == route }
-  claim every at, station in route.stations {
-    result.has(station) == not own.any(notice => notice.removes(at))
-  }
-
-  claim every stop in result {
-    route.stations.has(stop) or own.any(notice => notice.diverts_through(stop))
-  }
-
-  var stops = List<Station>()
-  for position, station in route.stations {
-    invariant every at, each_station in route.stations {
-      stops.has(each_station) == (at < position and not own.any(notice => notice.removes(at)))
-    }
-
-    if not own.any(notice => notice.removes(position)) { stops.push(station) }
-    stops.extend(detour_stops(position, own, other_lines))
-  }
-
-  stops
-}
-
-// Returns the stops on borrowed track that come just after this position.
-fn detour_stops(position: Int, own: [Notice], other_lines: [Notice]) -> List<Station> {
-  claim every stop in result {
-    own.any(notice => notice.diverts_through(stop) and not notice.route.stations.has(stop))
-  }
-
-  diversion =
-    own.first_where(notice => notice.first == position and notice.change is :via(_)) else return []
-  :via(detour) = diversion.change else panic("only diversions were searched for")
-  if own.any(notice => notice.cuts_off(diversion)) { return [] }
-  detour.stations.filter(
-    station => not other_lines.any(notice => notice.skips(detour.host, station))
-  )
 }

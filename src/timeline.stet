@@ -1,11 +1,14 @@
 // Divides time into periods in which a line's service doesn't change.
-import ./network { Route }
+import ./network { Route, Station }
 import ./notice { Notice }
 import ./service { Service }
 import ./window { Window }
 
+// A diversion leaves its line at the position `junction`, and may stop at these stations.
+pub data Diversion { junction: Size, stations: List<Station> }
+
 // `ahead` is the route's own service, and `back` is that of its line's other direction.
-pub data Period { window: Window, ahead: Service, back: Service, diversions: List<Notice> }
+pub data Period { window: Window, ahead: Service, back: Service, diversions: List<Diversion> }
 
 // The periods are in order. Outside them, the line runs as usual in both directions.
 pub data Timeline { route: Route, periods: List<Period> }
@@ -20,12 +23,24 @@ pub fn of(route: Route, notices: [Notice]) -> Timeline {
 
 fn period(route: Route, notices: [Notice], window: Window) -> Period {
   in_force = notices.filter(notice => notice.window.has(window.start))
+  ahead = service.of(route, in_force)
   Period {
     window,
-    ahead: service.of(route, in_force),
+    ahead,
     back: service.of(route.reversed(), in_force),
-    diversions: in_force.filter(notice => notice.route == route and notice.change is :via(_)),
+    diversions: in_force.filter_map(notice => diversion(notice, route, ahead, in_force)),
   }
+}
+
+// While the service is unconfirmed, no station on the borrowed track can be ruled out.
+fn diversion(notice: Notice, route: Route, ahead: Service, in_force: [Notice]) -> Diversion? {
+  :via(detour) = notice.change else return none
+  if notice.route != route { return none }
+  if ahead is :unconfirmed {
+    return Diversion { junction: notice.first, stations: detour.stations }
+  }
+
+  Diversion { junction: notice.first, stations: service.borrowed_stops(notice, in_force) }
 }
 
 // Returns the line's own notices, and the skips on track that it borrows.

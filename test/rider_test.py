@@ -61,6 +61,15 @@ def random_notice(rng):
             pass
 
 
+def crossing_notices(rng):
+    """Returns diversions that take Red trains through X, which chance alone seldom overlaps."""
+    codes = ["Red/N B-E * VIA/Blue", "Red/N F-H * VIA/Pink", "Red/S H-F * VIA/Pink"]
+    codes += ["Red/S E-B * VIA/Blue", "Blue/W X * SKIP", "Pink/N X * SKIP"]
+    window = f"{HOURS[0]:%Y%m%dT%H%M}-{HOURS[-1]:%Y%m%dT%H%M}"
+    chosen = [code.replace("*", window) for code in rng.sample(codes, 3)]
+    return [(shorthand.read(code, LINES), code) for code in chosen]
+
+
 # The model.
 
 
@@ -250,9 +259,10 @@ def main():
     records += [f"line {name} {line.heading} {' '.join(line.stations)}" for name, line in LINES.items()]
     Path("network").write_text("\n".join(records))
 
-    for seed in range(200):
+    for seed in range(300):
         rng = random.Random(seed)
-        notices, codes = zip(*(random_notice(rng) for _ in range(rng.randint(1, 12))))
+        weekend = [random_notice(rng) for _ in range(rng.randint(1, 12))]
+        notices, codes = zip(*weekend, *(crossing_notices(rng) if seed >= 200 else []))
         Path("notices").write_text("\n".join(codes))
         try:
             check_weekend(notices)
