@@ -11,14 +11,51 @@ pub table Reason | words: Str {
 
 pub data Clash { notices: (Record, Record), period: Window, reason: Reason }
 
+// Track number `at` joins the stations at positions `at` and `at + 1`.
+spec fn has_track(notice: Notice, at: Int) -> Bool { notice.first <= at < notice.last }
+
+spec fn have_common_track(a: Notice, b: Notice) -> Bool {
+  any at in 0..a.route.stations.size { has_track(a, at) and has_track(b, at) }
+}
+
+// The notice makes this station the first or last of its line, which it wouldn't usually be.
+spec fn is_new_end(notice: Notice, position: Int) -> Bool {
+  notice.change is :only
+    and (position == notice.first or position == notice.last)
+    and 0 < position < notice.route.stations.size - 1
+}
+
+spec fn passes_end_of(notice: Notice, shortening: Notice) -> Bool {
+  notice.change is not :only and any position in 0..shortening.route.stations.size {
+    is_new_end(shortening, position) and notice.removes(position)
+  }
+}
+
+// The three ways in which README.md says that notices contradict each other.
+spec fn applies(reason: Reason, a: Notice, b: Notice) -> Bool {
+  a.route == b.route and match reason {
+    :no_track_left => a.change is :only and b.change is :only and not have_common_track(a, b)
+    :two_diversions => a.change is :via(_)
+      and b.change is :via(_)
+      and have_common_track(a, b)
+      and (a.first, a.last, a.change) != (b.first, b.last, b.change)
+    :end_removed => passes_end_of(a, b) or passes_end_of(b, a)
+  }
+}
+
 // Says why two notices couldn't be in force together, whatever their windows are.
 pub fn contradiction(a: Notice, b: Notice) -> Reason? {
   claim if a.route != b.route or a == b { result is none }
+  claim every reason: Reason { (result == reason) == applies(reason, a, b) }
 
   if a.route != b.route { return none }
 
   share_track = max(a.first, b.first) < min(a.last, b.last)
   is_repeat = a.first == b.first and a.last == b.last and a.change == b.change
+  prove if share_track {
+    has_track(a, max(a.first, b.first)) and has_track(b, max(a.first, b.first))
+  }
+
   match (a.change, b.change) {
     (:only, :only) if not share_track => :no_track_left
     (:via(_), :via(_)) if share_track and not is_repeat => :two_diversions
@@ -39,7 +76,9 @@ fn removes_new_end(notice: Notice, shortening: Notice) -> Bool {
 }
 
 fn between(a: Notice, b: Notice) -> Clash? {
-  claim if result is some(clash) { clash.notices == (a.source, b.source) }
+  claim if result is some(clash) {
+    clash.notices == (a.source, b.source) and clash.reason == contradiction(a, b)
+  }
 
   // The period is just the time when contradictory notices are both in force.
   claim every moment: Moment {
@@ -62,6 +101,20 @@ pub fn find_all(notices: [Notice]) -> List<Clash> {
   claim every clash in result {
     any a in notices {
       any b in notices { between(a, b) == clash }
+    }
+  }
+
+  // Wherever they come in the file, two contradictory notices are reported together.
+  claim every a in notices {
+    every b in notices {
+      every moment: Moment {
+        if contradiction(a, b) is not none and a.window.has(moment) and b.window.has(moment) {
+          any clash in result {
+            clash.period.has(moment)
+              and (clash.notices == (a.source, b.source) or clash.notices == (b.source, a.source))
+          }
+        }
+      }
     }
   }
 
