@@ -1,0 +1,179 @@
+// How notices combine, as README.md gives it. This is only for claims, and is never built, so it's
+// as plain as it can be. Keep it apart from the code in service.stet, which is proved against it.
+import ./clash { contradiction }
+import ./network { Route, Station }
+import ./notice { Notice }
+
+// The stops of a route's trains in order, or none if its notices contradict each other.
+pub spec fn confirmed_stops(route: Route, in_force: [Notice]) -> List<Station>? {
+  if has_clash(route, in_force) { none } else { stops(route, in_force) }
+}
+
+pub spec fn has_clash(route: Route, in_force: [Notice]) -> Bool {
+  any a in in_force {
+    a.route == route and any b in in_force { contradiction(a, b) is not none }
+  }
+}
+
+pub spec fn stops(route: Route, in_force: [Notice]) -> List<Station> {
+  stops_before(route.stations.size, route, in_force)
+}
+
+// Each of the route's stations that's kept, followed by the stops of a diversion that leaves there.
+pub spec fn stops_before(end: Int, route: Route, in_force: [Notice]) -> List<Station> {
+  if end <= 0 or end > route.stations.size { return [] }
+
+  position = end - 1
+  own: List<Station> = if is_kept(position, route, in_force) {
+    [route.stations[position]]
+  } else {
+    []
+  }
+
+  stops_before(position, route, in_force) + own + diverted_stops(position, route, in_force)
+}
+
+pub spec fn is_kept(position: Int, route: Route, in_force: [Notice]) -> Bool {
+  not any notice in in_force {
+    notice.route == route and 0 <= position < route.stations.size and notice.removes(position)
+  }
+}
+
+// Diversions that leave at the same station are either the same or contradictory, so one will do.
+pub spec fn diverted_stops(position: Int, route: Route, in_force: [Notice]) -> List<Station> {
+  diversion = in_force.first_where(notice => leaves_at(notice, route, position)) else return []
+  borrowed_stops(diversion, in_force)
+}
+
+pub spec fn leaves_at(notice: Notice, route: Route, position: Int) -> Bool {
+  notice.route == route and notice.change is :via(_) and notice.first == position
+}
+
+pub spec fn borrowed_stops(diversion: Notice, in_force: [Notice]) -> List<Station> {
+  :via(detour) = diversion.change else return []
+  if is_cut_off(diversion, in_force) { return [] }
+  detour.stations.filter(station => not is_skipped(station, detour.host, in_force))
+}
+
+// Some of the diversion is beyond the end of a shortened line.
+pub spec fn is_cut_off(diversion: Notice, in_force: [Notice]) -> Bool {
+  any notice in in_force {
+    notice.route == diversion.route
+      and notice.change is :only
+      and not (notice.first <= diversion.first and diversion.last <= notice.last)
+  }
+}
+
+pub spec fn is_skipped(station: Station, route: Route, in_force: [Notice]) -> Bool {
+  any notice in in_force {
+    notice.route == route
+      and notice.change is :skip
+      and any at in notice.first..=notice.last { notice.route.stations[at] == station }
+  }
+}
+
+// A diversion that's being run takes the route's trains to the station, and they stop there.
+pub spec fn brings_trains(
+  diversion: Notice,
+  station: Station,
+  route: Route,
+  in_force: [Notice],
+) -> Bool {
+  diversion.route == route
+    and diversion.change is :via(detour)
+    and detour.stations.has(station)
+    and not is_cut_off(diversion, in_force)
+    and not is_skipped(station, detour.host, in_force)
+}
+
+// Whether the notice has any say in where the route's trains stop.
+pub spec fn matters(notice: Notice, route: Route, in_force: [Notice]) -> Bool {
+  notice.route == route
+    or (notice.change is :skip and any diversion in in_force {
+      diversion.route == route and diversion.change is :via(detour) and detour.host == notice.route
+    })
+}
+
+// Neither list has a notice that matters and that the other lacks.
+pub spec fn are_alike(route: Route, a: [Notice], b: [Notice]) -> Bool {
+  (every notice in a {
+    if matters(notice, route, a) { b.has(notice) }
+  })
+    and every notice in b {
+      if matters(notice, route, b) { a.has(notice) }
+    }
+}
+
+// The stops don't depend on the order of the notices, on repeats, or on notices for other trains.
+pub proof fn nothing_else_matters(route: Route, a: [Notice], b: [Notice]) {
+  require are_alike(route, a, b)
+
+  claim confirmed_stops(route, a) == confirmed_stops(route, b)
+
+  prove has_clash(route, a) == has_clash(route, b)
+
+  if not has_clash(route, a) { same_stops_before(route.stations.size, route, a, b) }
+}
+
+proof fn same_stops_before(end: Int, route: Route, a: [Notice], b: [Notice]) {
+  require are_alike(route, a, b), not has_clash(route, a)
+
+  claim stops_before(end, route, a) == stops_before(end, route, b)
+
+  if end > 0 {
+    same_stops_before(end - 1, route, a, b)
+    same_diverted_stops(end - 1, route, a, b)
+    prove is_kept(end - 1, route, a) == is_kept(end - 1, route, b)
+  }
+}
+
+proof fn same_diverted_stops(position: Int, route: Route, a: [Notice], b: [Notice]) {
+  require are_alike(route, a, b), not has_clash(route, a)
+
+  claim diverted_stops(position, route, a) == diverted_stops(position, route, b)
+
+  if b.first_where(notice => leaves_at(notice, route, position)) is some(diversion) {
+    prove a.has(diversion)
+    any_diversion_will_do(diversion, route, a)
+    same_borrowed_stops(diversion, route, a, b)
+  }
+}
+
+pub proof fn any_diversion_will_do(diversion: Notice, route: Route, in_force: [Notice]) {
+  require in_force.has(diversion), leaves_at(diversion, route, diversion.first)
+  require not has_clash(route, in_force)
+
+  claim diverted_stops(diversion.first, route, in_force) == borrowed_stops(diversion, in_force)
+
+  if in_force.first_where(notice => leaves_at(notice, route, diversion.first)) is some(other) {
+    prove contradiction(diversion, other) is none
+    prove other.last == diversion.last and other.change == diversion.change
+    prove is_cut_off(other, in_force) == is_cut_off(diversion, in_force)
+  }
+}
+
+proof fn same_borrowed_stops(diversion: Notice, route: Route, a: [Notice], b: [Notice]) {
+  require are_alike(route, a, b), diversion.route == route, a.has(diversion), b.has(diversion)
+
+  claim borrowed_stops(diversion, a) == borrowed_stops(diversion, b)
+
+  prove is_cut_off(diversion, a) == is_cut_off(diversion, b)
+
+  if diversion.change is :via(detour) {
+    filter_same(
+      detour.stations,
+      station => not is_skipped(station, detour.host, a),
+      station => not is_skipped(station, detour.host, b),
+    )
+  }
+}
+
+pub proof fn diverted_stops_are_made(position: Int, end: Int, route: Route, in_force: [Notice]) {
+  require 0 <= position < end <= route.stations.size
+
+  claim every station in diverted_stops(position, route, in_force) {
+    stops_before(end, route, in_force).has(station)
+  }
+
+  if position < end - 1 { diverted_stops_are_made(position, end - 1, route, in_force) }
+}
