@@ -34,9 +34,54 @@ pub spec fn works(
   }
 }
 
+// Where a train goes next, for a rider who boards it at `from`.
+pub spec fn onward_from(stops: [Station], from: Station) -> [Station] {
+  position = stops.find(from) else return []
+  stops[position + 1..]
+}
+
+// A rider who boards at `from` gets to `a` before `b`.
+spec fn is_nearer(stops: [Station], from: Station, a: Station, b: Station) -> Bool {
+  onward = onward_from(stops, from)
+  any i in 0..onward.size { onward[i] == a and not onward[..=i].has(b) }
+}
+
+spec fn changes(plan: Plan) -> Int {
+  match plan {
+    :take_back => 0
+    :ride_past(_) | :go_back(_) => 1
+    :go_back_and_past(_, _) => 2
+  }
+}
+
+// Plan `a` has fewer changes than `b`, or takes the same trains and changes sooner.
+spec fn beats(a: Plan, b: Plan, ahead: [Station], back: [Station], from: Station) -> Bool {
+  match (a, b) {
+    (:ride_past(turn), :ride_past(other)) => is_nearer(ahead, from, turn, other)
+    (:go_back(turn), :go_back(other)) => is_nearer(back, from, turn, other)
+    (:go_back_and_past(first, second), :go_back_and_past(other_first, other_second)) => is_nearer(
+      back, from, first, other_first,
+    ) or (first == other_first and is_nearer(ahead, first, second, other_second))
+    else => changes(a) < changes(b)
+  }
+}
+
+pub spec fn is_best(
+  plan: Plan,
+  ahead: [Station],
+  back: [Station],
+  from: Station,
+  to: Station,
+) -> Bool {
+  every other: Plan {
+    if works(other, ahead, back, from, to) { not beats(other, plan, ahead, back, from) }
+  }
+}
+
 // Returns a plan with as few changes as possible, each at the first station where it can be made.
 pub fn find_plan(ahead: [Station], back: [Station], from: Station, to: Station) -> Plan? {
   claim if result is some(plan) { works(plan, ahead, back, from, to) }
+  claim if result is some(plan) { is_best(plan, ahead, back, from, to) }
   claim if result is none {
     every plan: Plan { not works(plan, ahead, back, from, to) }
   }
@@ -50,7 +95,13 @@ pub fn find_plan(ahead: [Station], back: [Station], from: Station, to: Station) 
   furthest = try ahead.first_where(station => behind.has(station))
   if interchange(ahead, back, furthest, to) is none { return none }
 
-  for first in behind {
+  for at, first in behind {
+    invariant every nearer in behind[..at] {
+      every second: Station {
+        not (carries(ahead, nearer, second) and carries(back, second, to))
+      }
+    }
+
     if interchange(ahead, back, first, to) is some(second) {
       return :go_back_and_past(first, second)
     }
@@ -70,6 +121,12 @@ fn interchange(
     carries(first_train, from, turn) and carries(second_train, turn, to)
   }
 
+  claim if result is some(turn) {
+    every other: Station {
+      if is_nearer(first_train, from, other, turn) { not carries(second_train, other, to) }
+    }
+  }
+
   claim if result is none {
     every turn: Station {
       not (carries(first_train, from, turn) and carries(second_train, turn, to))
@@ -81,6 +138,7 @@ fn interchange(
 }
 
 pub fn stops_after(stops: [Station], from: Station) -> [Station] {
+  claim result == onward_from(stops, from)
   claim every to: Station { result.has(to) == carries(stops, from, to) }
 
   position = stops.find(from) else return stops[..0]

@@ -1,5 +1,5 @@
 // What riders at one station need to know about one route during one period.
-import ./doubling_back { Plan, carries, find_plan, stops_after, works }
+import ./doubling_back { Plan, carries, find_plan, is_best, stops_after, works }
 import ./network { Route, Station }
 import ./service { Service }
 import ./timeline { Period }
@@ -27,12 +27,13 @@ pub fn Report.advice(self) -> List<Advice> {
   }
 }
 
-// Every train in a plan stops where the rider boards and leaves it, and riders are only told that
-// it's impossible if no plan works.
+// Every train in a plan stops where the rider boards and leaves it, no other plan is better, and
+// riders are only told that it's impossible if no plan works.
 spec fn is_right(advice: Advice, ahead: [Station], other_direction: Service) -> Bool {
   :stops_at(back) = other_direction else return advice.way is :unconfirmed
   match advice.way {
     :double_back(plan) => works(plan, ahead, back, advice.from, advice.to)
+      and is_best(plan, ahead, back, advice.from, advice.to)
     :impossible => every plan: Plan { not works(plan, ahead, back, advice.from, advice.to) }
     :unconfirmed => false
   }
