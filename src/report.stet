@@ -1,6 +1,7 @@
 // What riders at one station need to know about one route during one period.
-import ./doubling_back { Plan, carries, find_plan, is_best, stops_after, works }
+import ./doubling_back { Plan, carries, find_plan, is_best, onward_from, stops_after, works }
 import ./network { Route, Station }
+import ./rules { Scene }
 import ./service { Service }
 import ./timeline { Period }
 
@@ -29,8 +30,8 @@ pub fn Report.advice(self) -> List<Advice> {
 
 // Every train in a plan stops where the rider boards and leaves it, no other plan is better, and
 // riders are only told that it's impossible if no plan works.
-spec fn is_right(advice: Advice, ahead: [Station], other_direction: Service) -> Bool {
-  :stops_at(back) = other_direction else return advice.way is :unconfirmed
+spec fn is_right(advice: Advice, ahead: [Station], other_direction: List<Station>?) -> Bool {
+  back = other_direction else return advice.way is :unconfirmed
   match advice.way {
     :double_back(plan) => works(plan, ahead, back, advice.from, advice.to)
       and is_best(plan, ahead, back, advice.from, advice.to)
@@ -39,46 +40,81 @@ spec fn is_right(advice: Advice, ahead: [Station], other_direction: Service) -> 
   }
 }
 
-spec fn is_true(report: Report, station: Station, period: Period) -> Bool {
-  :stops_at(ahead) = period.ahead else return report is :unconfirmed
+// The report is true and leaves nothing out. If there's none, riders take the service to be as
+// usual.
+pub spec fn tells(report: Report?, station: Station, route: Route, scene: Scene) -> Bool {
+  position = scene.position else return report is none
+  ahead = scene.ahead else return report is some(:unconfirmed)
   match report {
-    :stops(onward, missed) => ahead.has(station)
-      and (every to in onward { carries(ahead, station, to) })
-      and every advice in missed {
-        advice.from == station and is_right(advice, ahead, period.back)
-      }
-    :passes(arrival, missed) => not ahead.has(station)
-      and (if arrival is some(advice) {
-        advice.to == station and is_right(advice, ahead, period.back)
-      })
-      and every advice in missed {
-        advice.from == station and is_right(advice, ahead, period.back)
-      }
-    :unconfirmed => false
+    none => is_as_usual(station, route, ahead)
+    some(:stops(onward, missed)) => ahead.has(station)
+      and not is_as_usual(station, route, ahead)
+      and onward == onward_from(ahead, station)
+      and advises_departures(missed, station, position, route, ahead, scene.back)
+    some(:passes(arrival, missed)) => not ahead.has(station)
+      and not is_as_usual(station, route, ahead)
+      and advises_arrival(arrival, station, position, route, ahead, scene.back)
+      and advises_departures(missed, station, position, route, ahead, scene.back)
+    some(:unconfirmed) => false
   }
 }
 
-// A rider who's going to `to` learns what to do, or can do as usual if there's no report.
-spec fn covers(report: Report?, station: Station, to: Station, period: Period) -> Bool {
-  match report {
-    none => period.ahead is :stops_at(ahead) and carries(ahead, station, to)
-    some(:stops(onward, missed)) => onward.has(to) or missed.any(advice => advice.to == to)
-    some(:passes(_, missed)) => missed.any(advice => advice.to == to)
-    some(:unconfirmed) => true
+spec fn is_as_usual(station: Station, route: Route, ahead: [Station]) -> Bool {
+  ahead.has(station) == route.stations.has(station)
+    and onward_from(ahead, station) == onward_from(route.stations, station)
+}
+
+// There's advice for just those later stations that a rider can't reach by boarding here.
+spec fn advises_departures(
+  missed: [Advice],
+  station: Station,
+  position: Int,
+  route: Route,
+  ahead: [Station],
+  back: List<Station>?,
+) -> Bool {
+  (every at, to in route.stations {
+    if at > position {
+      carries(ahead, station, to) or missed.any(advice => advice.to == to)
+    }
+  })
+    and every advice in missed {
+      advice.from == station
+        and is_right(advice, ahead, back)
+        and not carries(ahead, station, advice.to)
+        and any at, to in route.stations { at > position and advice.to == to }
+    }
+}
+
+// There's advice for getting here from the last of the route's earlier stations where trains stop.
+spec fn advises_arrival(
+  arrival: Advice?,
+  station: Station,
+  position: Int,
+  route: Route,
+  ahead: [Station],
+  back: List<Station>?,
+) -> Bool {
+  advice = arrival else return is_passed(0, position, route, ahead)
+  advice.to == station
+    and is_right(advice, ahead, back)
+    and ahead.has(advice.from)
+    and any at, from in route.stations {
+      at < position and advice.from == from and is_passed(at + 1, position, route, ahead)
+    }
+}
+
+// Trains stop at none of the route's stations from position `start` until position `end`.
+spec fn is_passed(start: Int, end: Int, route: Route, ahead: [Station]) -> Bool {
+  every at, station in route.stations {
+    if start <= at < end { not ahead.has(station) }
   }
 }
 
 // Returns none if there's nothing to tell: trains stop here and go on as usual, or this isn't their
 // station and they don't stop.
 pub fn of(station: Station, route: Route, period: Period) -> Report? {
-  claim if result is some(report) { is_true(report, station, period) }
-  claim if result is none and route.stations.has(station) {
-    period.ahead is :stops_at(ahead) and ahead.has(station)
-  }
-
-  claim every to: Station {
-    if carries(route.stations, station, to) { covers(result, station, to, period) }
-  }
+  claim tells(result, station, route, period.scene(station, route))
 
   position = try position_of(station, route, period)
   :stops_at(ahead) = period.ahead else return :unconfirmed
@@ -100,6 +136,8 @@ pub fn of(station: Station, route: Route, period: Period) -> Report? {
 
 // A station on a diversion has the position of the junction where trains left their own line.
 fn position_of(station: Station, route: Route, period: Period) -> Int? {
+  claim result == period.scene(station, route).position
+
   route.stations.find(station)
     else period.diversions
       .filter(diversion => diversion.stations.has(station))
@@ -108,7 +146,9 @@ fn position_of(station: Station, route: Route, period: Period) -> Int? {
 }
 
 fn advise(ahead: [Station], other_direction: Service, from: Station, to: Station) -> Advice {
-  claim result.from == from and result.to == to and is_right(result, ahead, other_direction)
+  claim result.from == from
+    and result.to == to
+    and is_right(result, ahead, other_direction.confirmed_stops())
 
   :stops_at(back) = other_direction else return Advice { from, to, way: :unconfirmed }
   plan = find_plan(ahead, back, from, to) else return Advice { from, to, way: :impossible }

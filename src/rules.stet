@@ -86,6 +86,11 @@ pub spec fn brings_trains(
     and not is_skipped(station, detour.host, in_force)
 }
 
+// All that bears on what one station is told about one route, at one moment. `ahead` and `back` are
+// the confirmed stops of the line's two directions, and `position` is the station's place on the
+// route, or none if the route's trains don't come this way.
+pub spec data Scene { ahead: List<Station>?, back: List<Station>?, position: Int? }
+
 // Whether the notice has any say in where the route's trains stop.
 pub spec fn matters(notice: Notice, route: Route, in_force: [Notice]) -> Bool {
   notice.route == route

@@ -1,6 +1,7 @@
 // Divides time into periods in which a line's service doesn't change.
 import ./network { Route, Station }
 import ./notice { Notice }
+import ./rules { Scene }
 import ./service { Service }
 import ./window { Window }
 
@@ -9,6 +10,15 @@ pub data Diversion { junction: Size, stations: List<Station> }
 
 // `ahead` is the route's own service, and `back` is that of its line's other direction.
 pub data Period { window: Window, ahead: Service, back: Service, diversions: List<Diversion> }
+
+pub spec fn Period.scene(self, station: Station, route: Route) -> Scene {
+  junctions = @diversions.filter(found => found.stations.has(station)).map(found => found.junction)
+  Scene {
+    ahead: @ahead.confirmed_stops(),
+    back: @back.confirmed_stops(),
+    position: route.stations.find(station) else junctions.min(),
+  }
+}
 
 // The periods are in order. Outside them, the line runs as usual in both directions.
 pub data Timeline { route: Route, periods: List<Period> }
