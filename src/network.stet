@@ -29,6 +29,9 @@ pub data Route { line: Text, heading: Heading, stations: List<Station> }
   }
 
 pub fn Route.reversed(self) -> Route {
+  claim result.line == @line and result.heading != @heading
+  claim result.stations == @stations.reversed()
+
   Route { line: @line, heading: @heading.opposite(), stations: @stations.reversed() }
 }
 

@@ -91,6 +91,52 @@ pub spec fn brings_trains(
 // route, or none if the route's trains don't come this way.
 pub spec data Scene { ahead: List<Station>?, back: List<Station>?, position: Int? }
 
+pub spec fn scene(station: Station, route: Route, in_force: [Notice]) -> Scene {
+  Scene {
+    ahead: confirmed_stops(route, in_force),
+    back: confirmed_stops(route.reversed(), in_force),
+    position: route.stations.find(station) else junction(station, route, in_force),
+  }
+}
+
+// A station on borrowed track has the position where the trains that come to it left their line.
+pub spec fn junction(station: Station, route: Route, in_force: [Notice]) -> Int? {
+  claim (result is none)
+    == not any notice in in_force { may_bring_trains(notice, station, route, in_force) }
+  claim if result is some(position) {
+    (any notice in in_force {
+      may_bring_trains(notice, station, route, in_force) and notice.first == position
+    })
+      and every notice in in_force {
+        if may_bring_trains(notice, station, route, in_force) { position <= notice.first }
+      }
+  }
+
+  in_force
+    .filter(notice => may_bring_trains(notice, station, route, in_force))
+    .map(notice => notice.first)
+    .min()
+}
+
+// While the route's notices clash, no station on any of its diversions can be ruled out.
+pub spec fn may_bring_trains(
+  notice: Notice,
+  station: Station,
+  route: Route,
+  in_force: [Notice],
+) -> Bool {
+  if not has_clash(route, in_force) { return brings_trains(notice, station, route, in_force) }
+  notice.route == route and notice.change is :via(detour) and detour.stations.has(station)
+}
+
+pub spec fn in_force_at(moment: Moment, notices: [Notice]) -> List<Notice> {
+  claim every notice: Notice {
+    result.has(notice) == (notices.has(notice) and notice.window.has(moment))
+  }
+
+  notices.filter(notice => notice.window.has(moment))
+}
+
 // Whether the notice has any say in where the route's trains stop.
 pub spec fn matters(notice: Notice, route: Route, in_force: [Notice]) -> Bool {
   notice.route == route
@@ -118,6 +164,29 @@ pub proof fn nothing_else_matters(route: Route, a: [Notice], b: [Notice]) {
   prove has_clash(route, a) == has_clash(route, b)
 
   if not has_clash(route, a) { same_stops_before(route.stations.size, route, a, b) }
+}
+
+pub proof fn same_scene(station: Station, route: Route, a: [Notice], b: [Notice]) {
+  require are_alike(route, a, b), are_alike(route.reversed(), a, b)
+
+  claim scene(station, route, a) == scene(station, route, b)
+
+  nothing_else_matters(route, a, b)
+  nothing_else_matters(route.reversed(), a, b)
+  prove has_clash(route, a) == has_clash(route, b)
+  prove every notice in a {
+    if may_bring_trains(notice, station, route, a) {
+      b.has(notice) and may_bring_trains(notice, station, route, b)
+    }
+  }
+
+  prove every notice in b {
+    if may_bring_trains(notice, station, route, b) {
+      a.has(notice) and may_bring_trains(notice, station, route, a)
+    }
+  }
+
+  prove junction(station, route, a) == junction(station, route, b)
 }
 
 proof fn same_stops_before(end: Int, route: Route, a: [Notice], b: [Notice]) {
