@@ -28,6 +28,11 @@ data Choice {
 Options is cli.Cli { command as "COMMAND" }
 Choice is cli.Cli { station as "--station CODE" }
 
+// No poster is put into words unless it's true to the notices that were read, for every route.
+claim before layout.text(shown, network) {
+  any read_notices(_, _) returned notices { shown.is_true(network.routes, notices) }
+}
+
 const all_is_well: u8 = 0
 const needs_attention: u8 = 1
 const bad_input: u8 = 2

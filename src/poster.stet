@@ -1,7 +1,9 @@
 // Gathers a station's reports into a poster, with a section for each route.
 import ./network { Route, Station }
-import ./report { Report }
-import ./timeline { Timeline }
+import ./notice { Notice }
+import ./report { Report, tells }
+import ./rules { in_force_at }
+import ./timeline { Period, Timeline }
 import ./window { Window }
 
 pub data Entry { window: Window, report: Report }
@@ -11,8 +13,43 @@ pub data Section { route: Route, entries: List<Entry> }
 
 pub data Poster { station: Station, sections: List<Section> }
 
+// The poster tells the whole truth about each route at every moment, as the notices give it. It
+// leaves a route out only if its trains never stop here.
+pub spec fn Poster.is_true(self, routes: [Route], notices: [Notice]) -> Bool {
+  (every section in @sections {
+    routes.has(section.route) and are_true(section.entries, @station, section.route, notices)
+  })
+    and every route in routes {
+      @sections.any(section => section.route == route)
+        or (not route.stations.has(@station) and are_true([], @station, route, notices))
+    }
+}
+
+// A moment has one entry, which is right, or it has none and there's nothing to tell.
+spec fn are_true(entries: [Entry], station: Station, route: Route, notices: [Notice]) -> Bool {
+  are_in_order(entries) and every moment: Moment {
+    scene = rules.scene(station, route, in_force_at(moment, notices))
+    (every entry in entries {
+      if entry.window.has(moment) { tells(entry.report, station, route, scene) }
+    }) and (entries.any(entry => entry.window.has(moment)) or tells(none, station, route, scene))
+  }
+}
+
+spec fn are_in_order(entries: [Entry]) -> Bool {
+  every j in 0..entries.size {
+    every i in 0..j { entries[i].window.end <= entries[j].window.start }
+  }
+}
+
 // Covers the routes that serve the station, and any that are diverted to it.
 pub fn of(station: Station, timelines: [Timeline]) -> Poster {
+  claim result.station == station
+  claim every notices: List<Notice> {
+    if every timeline in timelines { timeline.is_in_order() and timeline.follows(notices) } {
+      result.is_true(timelines.map(timeline => timeline.route), notices)
+    }
+  }
+
   var sections = List<Section>()
   for timeline in timelines {
     entries = entries_for(station, timeline)
@@ -29,18 +66,43 @@ spec fn is_backed(entry: Entry, station: Station, timeline: Timeline) -> Bool {
   every moment: Moment {
     if entry.window.has(moment) {
       any period in timeline.periods {
-        period.window.has(moment) and report.of(station, timeline.route, period) == entry.report
+        period.window.has(moment)
+          and tells(entry.report, station, timeline.route, period.scene(station, timeline.route))
       }
     }
+  }
+}
+
+// Entries cover the whole period, unless it has nothing to tell.
+spec fn is_shown(period: Period, entries: [Entry], station: Station, route: Route) -> Bool {
+  tells(none, station, route, period.scene(station, route)) or every moment: Moment {
+    if period.window.has(moment) { entries.any(entry => entry.window.has(moment)) }
   }
 }
 
 // Neighboring periods that look the same from this station make one entry.
 fn entries_for(station: Station, timeline: Timeline) -> List<Entry> {
   claim every entry in result { is_backed(entry, station, timeline) }
+  claim every period in timeline.periods { is_shown(period, result, station, timeline.route) }
+  claim if timeline.is_in_order() { are_in_order(result) }
+  claim every notices: List<Notice> {
+    if timeline.is_in_order() and timeline.follows(notices) {
+      are_true(result, station, timeline.route, notices)
+    }
+  }
 
   var entries = List<Entry>()
-  for period in timeline.periods {
+  for at, period in timeline.periods {
+    invariant every done in timeline.periods[..at] {
+      is_shown(done, entries, station, timeline.route)
+    }
+
+    invariant if timeline.is_in_order() {
+      are_in_order(entries) and every entry in entries {
+        every later in timeline.periods[at..] { entry.window.end <= later.window.start }
+      }
+    }
+
     found = report.of(station, timeline.route, period) else continue
     if edit entries.last() is some(last)
         and last.window.end == period.window.start
@@ -51,5 +113,35 @@ fn entries_for(station: Station, timeline: Timeline) -> List<Entry> {
     }
   }
 
+  prove every notices: List<Notice> {
+    if timeline.is_in_order() and timeline.follows(notices) {
+      are_true(entries, station, timeline.route, notices)
+    }
+  } by {
+    follow_from_periods(entries, station, timeline, notices)
+  }
+
   entries
+}
+
+proof fn follow_from_periods(
+  entries: [Entry],
+  station: Station,
+  timeline: Timeline,
+  notices: [Notice],
+) {
+  require timeline.follows(notices), are_in_order(entries)
+  require every entry in entries { is_backed(entry, station, timeline) }
+  require every period in timeline.periods { is_shown(period, entries, station, timeline.route) }
+
+  claim are_true(entries, station, timeline.route, notices)
+
+  spec route = timeline.route
+  prove every moment: Moment {
+    if not timeline.periods.any(period => period.window.has(moment)) {
+      tells(none, station, route, rules.scene(station, route, in_force_at(moment, notices)))
+    }
+  } by {
+    rules.usual_without_notices(route.stations.size, route, in_force_at(moment, notices))
+  }
 }

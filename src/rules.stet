@@ -251,3 +251,11 @@ pub proof fn diverted_stops_are_made(position: Int, end: Int, route: Route, in_f
 
   if position < end - 1 { diverted_stops_are_made(position, end - 1, route, in_force) }
 }
+
+pub proof fn usual_without_notices(end: Int, route: Route, in_force: [Notice]) {
+  require 0 <= end <= route.stations.size, every notice in in_force { notice.route != route }
+
+  claim stops_before(end, route, in_force) == route.stations[..end]
+
+  if end > 0 { usual_without_notices(end - 1, route, in_force) }
+}
