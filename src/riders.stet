@@ -1,0 +1,135 @@
+// What must never happen to a rider, in terms of the notices alone. These hold for any report that
+// `tells` allows, which every poster's are, so they would catch a mistake in `tells` or rules.stet.
+import ./doubling_back { carries }
+import ./network { Route, Station }
+import ./notice { Notice }
+import ./report { Advice, Report, tells }
+import ./rules
+
+// The route's notices agree, and either leave its trains' stop here or divert them to stop here.
+spec fn is_open(station: Station, route: Route, in_force: [Notice]) -> Bool {
+  not rules.has_clash(route, in_force)
+    and ((any at, own in route.stations { own == station and rules.is_kept(at, route, in_force) })
+      or any notice in in_force { rules.brings_trains(notice, station, route, in_force) })
+}
+
+spec fn can_ride(from: Station, to: Station, route: Route, in_force: [Notice]) -> Bool {
+  is_open(from, route, in_force) and is_open(to, route, in_force)
+}
+
+spec fn can_follow(advice: Advice, ahead: Route, back: Route, in_force: [Notice]) -> Bool {
+  :double_back(plan) = advice.way else return true
+  (from, to) = (advice.from, advice.to)
+  match plan {
+    :take_back => can_ride(from, to, back, in_force)
+    :ride_past(turn) => can_ride(from, turn, ahead, in_force) and can_ride(turn, to, back, in_force)
+    :go_back(turn) => can_ride(from, turn, back, in_force) and can_ride(turn, to, ahead, in_force)
+    :go_back_and_past(first, second) => can_ride(from, first, back, in_force)
+      and can_ride(first, second, ahead, in_force)
+      and can_ride(second, to, back, in_force)
+  }
+}
+
+spec fn gives(report: Report?, advice: Advice) -> Bool {
+  match report {
+    some(:stops(_, missed)) => missed.has(advice)
+    some(:passes(arrival, missed)) => arrival == advice or missed.has(advice)
+    else => false
+  }
+}
+
+pub proof fn nobody_boards_or_leaves_where_trains_pass(
+  report: Report?,
+  station: Station,
+  route: Route,
+  in_force: [Notice],
+) {
+  require tells(report, station, route, rules.scene(station, route, in_force))
+
+  // With no report, the poster says that trains stop here and go on as usual.
+  claim if report is none and route.stations.find(station) is some(position) {
+    every stop in route.stations[position..] { is_open(stop, route, in_force) }
+  }
+
+  claim if report is some(:stops(onward, _)) {
+    is_open(station, route, in_force) and every stop in onward { is_open(stop, route, in_force) }
+  }
+
+  claim every advice: Advice {
+    if gives(report, advice) { can_follow(advice, route, route.reversed(), in_force) }
+  }
+
+  only_open_stops(route.stations.size, route, in_force)
+  only_open_stops(route.stations.size, route.reversed(), in_force)
+}
+
+proof fn only_open_stops(end: Int, route: Route, in_force: [Notice]) {
+  claim if not rules.has_clash(route, in_force) {
+    every stop in rules.stops_before(end, route, in_force) { is_open(stop, route, in_force) }
+  }
+
+  if end > 0 { only_open_stops(end - 1, route, in_force) }
+}
+
+// Advice is only for journeys that the route's trains miss one end of. So nobody is sent round when
+// they could stay on board, and no Plan is needed that both starts and ends on those trains.
+pub proof fn nobody_doubles_back_needlessly(
+  report: Report?,
+  advice: Advice,
+  station: Station,
+  route: Route,
+  in_force: [Notice],
+) {
+  require tells(report, station, route, rules.scene(station, route, in_force)),
+    gives(report, advice)
+
+  spec stops = rules.stops(route, in_force)
+  claim not (stops.has(advice.from) and stops.has(advice.to))
+
+  if rules.scene(station, route, in_force).position is some(position) {
+    later_stops_come_after(station, position, route.stations.size, route, in_force)
+    if not route.stations.has(station) {
+      if in_force.first_where(
+        notice => rules.brings_trains(notice, station, route, in_force) and notice.first == position
+      ) is some(diversion) {
+        rules.any_diversion_will_do(diversion, route, in_force)
+      }
+    } else {
+      own_stops(route.stations.size, route, in_force)
+    }
+  }
+}
+
+proof fn later_stops_come_after(
+  station: Station,
+  position: Int,
+  end: Int,
+  route: Route,
+  in_force: [Notice],
+) {
+  require 0 <= position < end <= route.stations.size
+
+  spec stops = rules.stops_before(end, route, in_force)
+  claim if rules.diverted_stops(position, route, in_force).has(station)
+      or (route.stations[position] == station and rules.is_kept(position, route, in_force)) {
+    stops.has(station) and every at in position + 1..route.stations.size {
+      if stops.has(route.stations[at]) { carries(stops, station, route.stations[at]) }
+    }
+  }
+
+  own_stops(end, route, in_force)
+  if position < end - 1 {
+    later_stops_come_after(station, position, end - 1, route, in_force)
+  }
+}
+
+proof fn own_stops(end: Int, route: Route, in_force: [Notice]) {
+  require 0 <= end <= route.stations.size
+
+  claim every at, station in route.stations {
+    rules.stops_before(end, route, in_force).has(station)
+      == (at < end and rules.is_kept(at, route, in_force))
+  }
+
+  if end > 0 { own_stops(end - 1, route, in_force) }
+}
