@@ -41,6 +41,17 @@ pub type Network {
   pub readonly names: Map<Station, Text> = Map(),
   pub readonly routes: List<Route> = [],  // Both directions of each line.
 }
+  // A line has just two routes, each the reverse of the other. Otherwise, a notice for one of them
+  // could be missed when riders are sent back on it.
+  claim every route in @routes {
+    @routes.has(route.reversed()) and every other in @routes {
+      if other.line == route.line { other == route or other == route.reversed() }
+    }
+  }
+
+  claim every route in @routes {
+    every station in route.stations { @names.has(station) }
+  }
 
 // Reads a network file, and fails with the first record that's wrong.
 pub fn Network.parse(file: Str) -> Network {

@@ -1,12 +1,28 @@
 // Reads the authority's shorthand, in place of the reader in python/shorthand.py.
 //
 //     Red/N MKT-UNI 20270109T0600-20270110T2200 SKIP
-import ./network { Heading, Network, Route }
+import ./network { Heading, Network, Route, Station }
 import ./notice { Change, Detour, Notice }
 import ./records { Record }
 import ./window { Window, parse_moment }
 
+// The host's trains go from one junction to the other, by way of just the detour's stations.
+spec fn joins(detour: Detour, from: Station, to: Station) -> Bool {
+  track = detour.host.stations
+  any j in 0..track.size {
+    any i in 0..j {
+      track[i] == from and track[j] == to and detour.stations == track[i + 1..j]
+    }
+  }
+}
+
 pub fn read_notice(source: Record, network: Network) -> Notice {
+  claim if succeeds { result.source == source and network.routes.has(result.route) }
+  claim if succeeds and result.change is :via(detour) {
+    network.routes.has(detour.host)
+      and joins(detour, result.route.stations[result.first], result.route.stations[result.last])
+  }
+
   [route_code, stretch_code, window_code, change_code] = source.text.words().list()
     else fail source.refused("expected a route, a stretch, a window and a change")
 

@@ -259,3 +259,33 @@ pub proof fn usual_without_notices(end: Int, route: Route, in_force: [Notice]) {
 
   if end > 0 { usual_without_notices(end - 1, route, in_force) }
 }
+
+pub proof fn stops_under_one_notice(end: Int, notice: Notice) {
+  require 0 <= end <= notice.route.stations.size
+
+  spec usual = notice.route.stations
+  spec first = min(notice.first, end)
+  spec after_last = min(notice.last + 1, end)
+  claim stops_before(end, notice.route, [notice]) == match notice.change {
+    :skip => usual[..first] + usual[after_last..end]
+    :only => usual[first..after_last]
+    :via(_) if end <= notice.first => usual[..end]
+    :via(detour) => usual[..first + 1] + detour.stations + usual[min(notice.last, end)..end]
+  }
+
+  if end > 0 {
+    stops_under_one_notice(end - 1, notice)
+    prove is_kept(end - 1, notice.route, [notice]) == not notice.removes(end - 1)
+    if notice.change is :via(detour) {
+      filter_all(detour.stations, station => not is_skipped(station, detour.host, [notice]))
+      prove borrowed_stops(notice, [notice]) == detour.stations
+      prove if end - 1 == notice.first {
+        diverted_stops(end - 1, notice.route, [notice]) == detour.stations
+      }
+    }
+
+    prove if not leaves_at(notice, notice.route, end - 1) {
+      diverted_stops(end - 1, notice.route, [notice]).size == 0
+    }
+  }
+}

@@ -143,3 +143,16 @@ pub proof fn other_direction_is_left_alone(
 
   rules.nothing_else_matters(route, with_it, without_it)
 }
+
+// These are the three answers of `stops` in python/shorthand.py, copied by hand.
+pub proof fn one_notice_means_what_it_did(notice: Notice) {
+  spec usual = notice.route.stations
+  claim of(notice.route, [notice]) is :stops_at(found)
+    and found == match notice.change {
+      :skip => usual[..notice.first] + usual[notice.last + 1..]
+      :only => usual[notice.first..notice.last + 1]
+      :via(detour) => usual[..notice.first + 1] + detour.stations + usual[notice.last..]
+    }
+
+  rules.stops_under_one_notice(usual.size, notice)
+}
