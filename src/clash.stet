@@ -90,8 +90,20 @@ fn between(a: Notice, b: Notice) -> Clash? {
   Clash { notices: (a.source, b.source), period, reason: try contradiction(a, b) }
 }
 
+// There's no moment at which two contradictory notices are both in force.
+pub spec fn is_absent(notices: [Notice]) -> Bool {
+  every a in notices {
+    every b in notices {
+      contradiction(a, b) is none
+        or a.window.end <= b.window.start
+        or b.window.end <= a.window.start
+    }
+  }
+}
+
 // Returns a clash for each contradictory pair, in the order of the file.
 pub fn find_all(notices: [Notice]) -> List<Clash> {
+  claim result.is_empty() == is_absent(notices)
   claim every i in 0..notices.size {
     every j in i + 1..notices.size {
       if between(notices[i], notices[j]) is some(clash) { result.has(clash) }

@@ -30,7 +30,9 @@ Choice is cli.Cli { station as "--station CODE" }
 
 // No poster is put into words unless it's true to the notices that were read, for every route.
 claim before layout.text(shown, network) {
-  any read_notices(_, _) returned notices { shown.is_true(network.routes, notices) }
+  read_network(_) returned network and any read_notices(_, used) returned notices {
+    used == network and shown.is_true(network.routes, notices)
+  }
 }
 
 const all_is_well: u8 = 0
@@ -58,8 +60,17 @@ fn read_network(file: cli.File) -> Network {
 
 // One unreadable notice could make any answer wrong, so they're all reported and the run ends.
 fn read_notices(file: cli.File, network: Network) -> List<Notice> {
+  claim if succeeds {
+    any records.split(_) returned sources { result.map(notice => notice.source) == sources }
+  }
+
   var notices = List<Notice>(), bad_records = List<BadRecord>()
-  for source in records.split(read_file(file)) {
+  all_sources = records.split(read_file(file))
+  for at, source in all_sources {
+    invariant if bad_records.is_empty() {
+      notices.map(notice => notice.source) == all_sources[..at]
+    }
+
     notice = read_notice(source, network) catch bad {
       bad_records.push(bad)
       continue
@@ -89,6 +100,10 @@ fn chosen_stations(network: Network, choice: Choice) -> List<Station> {
 
 // A clash doesn't hold the posters back, since they promise nothing of the trains that it affects.
 fn print_posters(network: Network, notices_file: cli.File, choice: Choice) -> u8 {
+  claim if succeeds {
+    any read_notices(_, _) returned notices { (result == all_is_well) == clash.is_absent(notices) }
+  }
+
   stations = chosen_stations(network, choice)
   notices = read_notices(notices_file, network)
   clashes = clash.find_all(notices)
@@ -100,6 +115,10 @@ fn print_posters(network: Network, notices_file: cli.File, choice: Choice) -> u8
 }
 
 fn check_notices(network: Network, notices_file: cli.File) -> u8 {
+  claim if succeeds {
+    any read_notices(_, _) returned notices { (result == all_is_well) == clash.is_absent(notices) }
+  }
+
   clashes = clash.find_all(read_notices(notices_file, network))
   for found in clashes { print(found.in_words()) }
   if not clashes.is_empty() { return needs_attention }
