@@ -14,6 +14,10 @@
    moment, and each poster tells riders to finish doubling back before its period ends.
 6. **Which clock?** Times are the local clock's, with no zone. An hour that repeats when the clocks
    go back can't be told from its twin.
+7. **What counts as doubling back?** We assume a journey on up to three trains, where each change is
+   to the opposite direction. If two diversions cross, a rider might also get there on four trains
+   or more, or by changing between two trains of the same direction at the crossing. Posters don't
+   offer those, and say that doubling back will not work.
 
 ## Rules that must always hold
 
@@ -28,7 +32,12 @@
 
 - A line is one row of stations, with no branches or loops. Give a branch a line of its own.
 - Advice keeps to one line. Other lines that stop at the station have their own part of the poster.
-- Advice uses as few changes of train as it can, each at the nearest station that will do.
+- Advice uses as few changes of train as it can, each at the nearest station that will do. Where
+  two diversions cross, that can be no change at all, just the other direction's train.
+- A station that trains pass says how to get there from the line's last stop before it, if there is
+  one. Stops on a diversion don't count, since their own posters say how.
+- A station on a diversion has advice for the line's stations after the point where the trains that
+  stop there left their line.
 - If one direction's notices clash, the other's stops are still shown, but in place of doubling back
   its riders are told to ask staff.
 - Three notices that all contradict each other are reported as three pairs.

@@ -90,16 +90,19 @@ def detour(notice):
 
 
 def contradict(a, b):
+    """Returns the reason, if they do."""
     if route_of(a) != route_of(b):
-        return False
+        return None
     if a.change == b.change == "ONLY":
-        return not track(a) & track(b)
+        return not track(a) & track(b) and "the two shortenings leave no track to run on"
     if a.change == b.change == "VIA":
-        return bool(track(a) & track(b)) and (track(a), a.host) != (track(b), b.host)
+        differ = (track(a), a.host) != (track(b), b.host)
+        return track(a) & track(b) and differ and "trains can't take both diversions"
     if a.change != "ONLY":
         return b.change == "ONLY" and contradict(b, a)
     usual = USUAL[route_of(a)]
-    return not {a.first, a.last} - {usual[0], usual[-1]} <= set(shorthand.stops(b, LINES))
+    lost_ends = {a.first, a.last} - {usual[0], usual[-1]} - set(shorthand.stops(b, LINES))
+    return lost_ends and "the shortened line starts or ends where its trains don't stop"
 
 
 def is_skipped_by_host(station, diversion, in_force):
@@ -173,6 +176,22 @@ def best_journey(start, end, route, trains):
     return None
 
 
+def reachable(start, ahead, back):
+    """Returns where a rider can get to on any number of trains."""
+    found = [start]
+    for station in found:
+        found += set(onward(ahead, station) + onward(back, station)) - set(found)
+    return found
+
+
+def diversions_cross(route, trains):
+    """Whether trains meet a station at two different points of the line, in either direction."""
+    ahead, back = trains[route], trains[REVERSE[route]]
+    if any(len(set(stops)) < len(stops) for stops in [ahead, back]):
+        return True
+    return [stop for stop in ahead if stop in back] != [stop for stop in back[::-1] if stop in ahead]
+
+
 def follow(directions, start, end, route, trains):
     if trains[REVERSE[route]] is None:
         assert directions == f"ask staff, as {REVERSE[route]} is not confirmed"
@@ -183,6 +202,9 @@ def follow(directions, start, end, route, trains):
     problem = f"{start} to {end}: the poster says {directions!r}, but the best is {best}"
     if directions == "doubling back will NOT work":
         assert best is None, problem
+        # Only a crossing allows a journey that isn't doubling back (NOTES.md, question 7).
+        if end in reachable(start, trains[route], trains[REVERSE[route]]):
+            assert diversions_cross(route, trains), f"{start} to {end} can be done"
         seen["impossible"] += 1
     else:
         legs = re.findall(r"(?:ride|take) (\w+ \w+)(?: to (\w))?", directions)
@@ -229,14 +251,34 @@ def check_entry(sentences, station, route, trains):
     assert has_arrival == (station not in stops and any(station in onward(usual, s) for s in stops))
 
 
+def check_other_times(text):
+    """Checks each poster's routes, what it says outside its periods, and its warning."""
+    posters = text.replace("\n    ", " ").split("\nService at ")[1:]
+    assert [poster[0] for poster in posters] == STATIONS
+    for poster in posters:
+        station = poster[0]
+        sections = re.findall(r"^(\w+ \w+bound)\n((?:  .*\n)+)", poster, re.MULTILINE)
+        own_routes = [route for route in USUAL if station in USUAL[route]]
+        assert [route for route, _ in sections if route in own_routes] == own_routes
+        for route, section in sections:
+            *periods, last_row = section.splitlines()
+            if route not in own_routes:
+                assert periods and last_row == "  At other times: trains do not stop here."
+                continue
+            usual = "stop here and go on" if onward(USUAL[route], station) else "end here"
+            when = "At other times" if periods else "No changes"
+            assert last_row == f"  {when}: trains {usual} as usual."
+        assert ("If you double back, finish" in poster) == bool(re.search(r"\btake\b", poster))
+
+
 def check_clashes(report, notices):
     expected = [
-        (max(a.start, b.start), min(a.end, b.end), i, j)
+        (max(a.start, b.start), min(a.end, b.end), contradict(a, b), i, j)
         for (i, a), (j, b) in itertools.combinations(enumerate(notices, 1), 2)
         if contradict(a, b) and max(a.start, b.start) < min(a.end, b.end)
     ]
-    found = re.findall(rf"Clash from {PERIOD}: .*\n  line (\d+): .*\n  line (\d+): ", report)
-    assert [(read_time(a), read_time(b), int(i), int(j)) for a, b, i, j in found] == expected
+    found = re.findall(rf"Clash from {PERIOD}: (.*)\n  line (\d+): .*\n  line (\d+): ", report)
+    assert [(read_time(a), read_time(b), why, int(i), int(j)) for a, b, why, i, j in found] == expected
     return bool(expected)
 
 
@@ -245,6 +287,7 @@ def check_weekend(notices):
     run = subprocess.run(command, capture_output=True, text=True)
     assert run.returncode == (1 if check_clashes(run.stderr, notices) else 0), run.stderr
 
+    check_other_times(run.stdout)
     posters = read_posters(run.stdout)
     for hour in HOURS:
         in_force = [notice for notice in notices if notice.start <= hour < notice.end]
