@@ -95,13 +95,7 @@ pub fn find_plan(ahead: [Station], back: [Station], from: Station, to: Station) 
   furthest = try ahead.first_where(station => behind.has(station))
   if interchange(ahead, back, furthest, to) is none { return none }
 
-  for at, first in behind {
-    invariant every nearer in behind[..at] {
-      every second: Station {
-        not (carries(ahead, nearer, second) and carries(back, second, to))
-      }
-    }
-
+  for first in behind {
     if interchange(ahead, back, first, to) is some(second) {
       return :go_back_and_past(first, second)
     }

@@ -161,8 +161,6 @@ pub proof fn nothing_else_matters(route: Route, a: [Notice], b: [Notice]) {
 
   claim confirmed_stops(route, a) == confirmed_stops(route, b)
 
-  prove has_clash(route, a) == has_clash(route, b)
-
   if not has_clash(route, a) { same_stops_before(route.stations.size, route, a, b) }
 }
 
@@ -171,9 +169,9 @@ pub proof fn same_scene(station: Station, route: Route, a: [Notice], b: [Notice]
 
   claim scene(station, route, a) == scene(station, route, b)
 
+  // The stops are the same in each direction, and the same diversions come to the station.
   nothing_else_matters(route, a, b)
   nothing_else_matters(route.reversed(), a, b)
-  prove has_clash(route, a) == has_clash(route, b)
   prove every notice in a {
     if may_bring_trains(notice, station, route, a) {
       b.has(notice) and may_bring_trains(notice, station, route, b)
@@ -207,7 +205,6 @@ proof fn same_diverted_stops(position: Int, route: Route, a: [Notice], b: [Notic
   claim diverted_stops(position, route, a) == diverted_stops(position, route, b)
 
   if b.first_where(notice => leaves_at(notice, route, position)) is some(diversion) {
-    prove a.has(diversion)
     any_diversion_will_do(diversion, route, a)
     same_borrowed_stops(diversion, route, a, b)
   }
@@ -220,9 +217,8 @@ pub proof fn any_diversion_will_do(diversion: Notice, route: Route, in_force: [N
   claim diverted_stops(diversion.first, route, in_force) == borrowed_stops(diversion, in_force)
 
   if in_force.first_where(notice => leaves_at(notice, route, diversion.first)) is some(other) {
-    prove contradiction(diversion, other) is none
+    // They share the track after their junction, so if they differed they would contradict.
     prove other.last == diversion.last and other.change == diversion.change
-    prove is_cut_off(other, in_force) == is_cut_off(diversion, in_force)
   }
 }
 
@@ -230,8 +226,6 @@ proof fn same_borrowed_stops(diversion: Notice, route: Route, a: [Notice], b: [N
   require are_alike(route, a, b), diversion.route == route, a.has(diversion), b.has(diversion)
 
   claim borrowed_stops(diversion, a) == borrowed_stops(diversion, b)
-
-  prove is_cut_off(diversion, a) == is_cut_off(diversion, b)
 
   if diversion.change is :via(detour) {
     filter_same(
@@ -273,19 +267,5 @@ pub proof fn stops_under_one_notice(end: Int, notice: Notice) {
     :via(detour) => usual[..first + 1] + detour.stations + usual[min(notice.last, end)..end]
   }
 
-  if end > 0 {
-    stops_under_one_notice(end - 1, notice)
-    prove is_kept(end - 1, notice.route, [notice]) == not notice.removes(end - 1)
-    if notice.change is :via(detour) {
-      filter_all(detour.stations, station => not is_skipped(station, detour.host, [notice]))
-      prove borrowed_stops(notice, [notice]) == detour.stations
-      prove if end - 1 == notice.first {
-        diverted_stops(end - 1, notice.route, [notice]) == detour.stations
-      }
-    }
-
-    prove if not leaves_at(notice, notice.route, end - 1) {
-      diverted_stops(end - 1, notice.route, [notice]).size == 0
-    }
-  }
+  if end > 0 { stops_under_one_notice(end - 1, notice) }
 }

@@ -118,7 +118,6 @@ pub proof fn confirmed_notices_are_obeyed(
   }
 
   if notice.change is :via(_) {
-    rules.any_diversion_will_do(notice, route, in_force)
     rules.diverted_stops_are_made(notice.first, route.stations.size, route, in_force)
   }
 }

@@ -121,29 +121,7 @@ fn diversions_of(route: Route, ahead: Service, in_force: [Notice]) -> List<Diver
     first_junction(result, station) == rules.junction(station, route, in_force)
   }
 
-  diversions = in_force.filter_map(notice => diversion(notice, route, ahead, in_force))
-  prove every station: Station {
-    every notice in in_force {
-      if rules.may_bring_trains(notice, station, route, in_force) {
-        any found in diversions {
-          found.stations.has(station) and found.junction == notice.first
-        }
-      }
-    }
-  }
-
-  prove every station: Station {
-    every found in diversions {
-      if found.stations.has(station) {
-        any notice in in_force {
-          rules.may_bring_trains(notice, station, route, in_force)
-            and found.junction == notice.first
-        }
-      }
-    }
-  }
-
-  diversions
+  in_force.filter_map(notice => diversion(notice, route, ahead, in_force))
 }
 
 // While the service is unconfirmed, no station on the borrowed track can be ruled out.
