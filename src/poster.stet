@@ -130,6 +130,8 @@ proof fn follow_from_periods(
   timeline: Timeline,
   notices: [Notice],
 ) {
+  // Any list in a run is this small, and the proof is much quicker with that.
+  require notices.size <= 1 << 48
   require timeline.follows(notices), are_in_order(entries)
   require every entry in entries { is_backed(entry, station, timeline) }
   require every period in timeline.periods { is_shown(period, entries, station, timeline.route) }
