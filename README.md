@@ -76,26 +76,50 @@ Two notices for the same line and direction contradict each other if:
 
 ## What's proved, and what's only tested
 
+A claim in src/main.stet ties the proofs together: **no poster is put into words unless it's true to
+the notices that were read,** for every route and at every moment. The proofs start once a line of
+the file has been parsed, and stop before a poster or a clash is put into words. They cover runs that
+finish, and don't rule out a crash.
+
 Proved, for all inputs:
 
-- **Stops.** A train stops at one of its own stations just when none of its notices skips it, cuts
-  it off or bypasses it. It stops anywhere else only if it's diverted there.
+- **Stops.** The stops, and their order, are just those of "How notices combine", which
+  src/rules.stet restates for the proofs. The order of the notices makes no difference to them.
+- **Boarding.** A poster never has a rider board or leave a train at a stop that a notice has taken
+  away, on a diversion that isn't run, or in a direction whose notices clash.
 - **Directions.** A notice for one direction never changes the other direction's stops, or makes
   them unconfirmed.
-- **Advice.** Given a period's stops, every train in the advice stops where the rider boards it, and
-  later where they leave it. Each later station of the line is either a stop or has advice. Doubling
-  back is only said not to work if no ride ahead and back, back and ahead, or back, ahead and back
-  would do it.
-- **Clashes.** Every contradictory pair is found, with exactly the time that both are in force.
-- **Periods.** No notice that's picked for a line starts or ends inside one of its periods, and none
-  of its time is left out. Joining periods on a poster never stretches a report over other times.
+- **Clashes.** A pair is found just when it's one of the three kinds above and both are in force,
+  with its reason and exactly that time. Unless input or output fails, `check` and `posters` choose
+  exit code 0 just when there's no such pair. Notices that don't clash can be obeyed together: some
+  track is left, trains stop at the new ends of the part that all shortenings allow, and no
+  diversion is cut in two or displaced by another.
+- **Advice.** Unless the direction is unconfirmed, each later station of the line is either a stop
+  or has advice, which is to ask staff if the other direction is unconfirmed. A station that trains
+  pass says how to get there from the line's last stop before it, if there is one. Advice has the
+  fewest changes, each at the nearest station that will do, and doubling back is only said not to
+  work if it can't. Both are among journeys of up to three trains that reverse at each change.
+- **Periods.** A poster's periods for a route are in order and don't overlap. What it says of one is
+  true for all of it, and at any other time the trains stop here and go on as usual, or usually
+  don't come here and still don't. No route that stops at the station is left off.
+- **Reading.** No record of the notices file is dropped. A notice that's accepted is for one of the
+  network's routes, and a diversion has just the borrowed line's stations between its junctions.
+- **A notice on its own** gives the stops of the Python reader's three formulas, as copied by hand
+  into a claim in src/service.stet.
 
 Only tested:
 
-- Reading the files, and agreeing with the Python reader. That's tried on every stretch and change
-  of a small network, and on damaged notices. Nothing is proved about the Python code.
-- Which pairs count as contradictory, the order of the stops, which stops a diversion makes, picking
-  the notices that bear on a line and a period, gathering the reports into a poster, and its words.
-  test/rider_test.py reads the printed posters of 200 random weekends, and tries every journey on an
+- Splitting the files into records, and turning their text into stations, lines, stretches and
+  times. Agreement with the Python reader is tried on every stretch and change of a small network,
+  and on damaged notices. Nothing is proved about the Python code.
+- The words of posters and clashes, that each is printed once, that main returns the exit code that
+  was chosen, and that periods which look alike are joined. test/rider_test.py reads the printed
+  posters of 300 random weekends, and checks each piece of advice against the best journey on an
   independent model.
-- Size. Posters for 1,620 stations on 30 lines, with 1,000 notices, take about 3 seconds.
+- That no other journey on the line would work either, unless two diversions cross. The same script
+  tries that, on any number of trains.
+- Size. Posters for 1,620 stations on 30 lines, with 1,000 notices, take 3 to 5 seconds.
+
+Checked as the program runs: a window ends after it starts, a route has no station twice, a notice's
+stretch fits its route, a diversion borrows another line and keeps clear of its own, and the Python
+reader gives one answer for each notice.
