@@ -134,3 +134,11 @@ test "where two diversions cross, a rider is told to take the other direction" w
       .contains("Trains stop here. Then: C, D.\n    For B: take Red southbound.\n")
   })
 }
+
+test "a file whose lines end with CR alone gives the same poster" with scenarios {
+  with_examples(() => {
+    write_file("notices", example_notices.replace("\n", "\r"))
+    expect run_command("posters network notices --station OLD")
+      == CommandResult { stdout: old_town_poster }
+  })
+}
