@@ -30,6 +30,7 @@
 
 ## Other rules
 
+- A file's lines may end with LF, CR LF, CR or any other Unicode line ending, even a form feed.
 - A line is one row of stations, with no branches or loops. Give a branch a line of its own.
 - Advice keeps to one line. Other lines that stop at the station have their own part of the poster.
 - Advice uses as few changes of train as it can, each at the nearest station that will do. Where
