@@ -142,3 +142,35 @@ test "a file whose lines end with CR alone gives the same poster" with scenarios
       == CommandResult { stdout: old_town_poster }
   })
 }
+
+// Blue and Pink cross at X, so diverted Red trains can come to it from either end of their line.
+fn poster_at_crossing(station: Str, notices: [Str]) -> Text {
+  stations = "ABCDEX".chars.map(letter => "station {letter} {letter}\n").join("")
+  write_file("network", "{stations}line Red N A B C D E\nline Blue N A X B\nline Pink N D X E")
+  write_file("notices", notices.join("\n").replace("*", weekend))
+  run_command("posters network notices --station {station}").stdout.replace("\n      ", " ")
+}
+
+test "a journey that takes four trains isn't called impossible" with scenarios {
+  with_examples(() => {
+    // A rider can go north to C, south to A, north to X and south to D.
+    page = poster_at_crossing("B", [
+      "Red/N A-B * VIA/Blue",
+      "Red/N A-C * ONLY",
+      "Red/S E-D * VIA/Pink",
+      "Red/S B * SKIP",
+    ])
+    expect page.contains("For D: ask staff, as there is only a roundabout way.\n")
+    expect page.contains("For E: doubling back will NOT work.\n")
+  })
+}
+
+test "a journey on two trains of one direction isn't called impossible" with scenarios {
+  with_examples(() => {
+    // A rider can go south to X, and catch a southbound train there that has yet to reach D and C.
+    page =
+      poster_at_crossing("B", ["Red/N A-D * SKIP", "Red/S E-D * VIA/Pink", "Red/S B-A * VIA/Blue"])
+    expect page.contains("For C, D: ask staff, as there is only a roundabout way.\n")
+    expect page.contains("For E: doubling back will NOT work.\n")
+  })
+}
