@@ -34,6 +34,25 @@ pub spec fn works(
   }
 }
 
+// A rider can get there, on any number of trains in either direction.
+pub spec fn connects(ahead: [Station], back: [Station], from: Station, to: Station) -> Bool {
+  any trains: Int { is_within(trains, ahead, back, from, to) }
+}
+
+spec fn is_within(
+  trains: Int,
+  ahead: [Station],
+  back: [Station],
+  from: Station,
+  to: Station,
+) -> Bool {
+  if trains <= 0 { return false }
+  carries(ahead, from, to) or carries(back, from, to) or any turn: Station {
+    is_within(trains - 1, ahead, back, from, turn)
+      and (carries(ahead, turn, to) or carries(back, turn, to))
+  }
+}
+
 // Where a train goes next, for a rider who boards it at `from`.
 pub spec fn onward_from(stops: [Station], from: Station) -> [Station] {
   position = stops.find(from) else return []

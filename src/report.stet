@@ -1,5 +1,7 @@
 // What riders at one station need to know about one route during one period.
-import ./doubling_back { Plan, carries, find_plan, is_best, onward_from, stops_after, works }
+import ./doubling_back {
+  Plan, carries, connects, find_plan, is_best, onward_from, stops_after, works,
+}
 import ./network { Route, Station }
 import ./rules { Scene }
 import ./service { Service }
@@ -29,13 +31,14 @@ pub fn Report.advice(self) -> List<Advice> {
 }
 
 // Every train in a plan stops where the rider boards and leaves it, no other plan is better, and
-// riders are only told that it's impossible if no plan works.
+// riders are only told that it's impossible if no journey on the line would get them there.
 spec fn is_right(advice: Advice, ahead: [Station], other_direction: List<Station>?) -> Bool {
   back = other_direction else return advice.way is :unconfirmed
   match advice.way {
     :double_back(plan) => works(plan, ahead, back, advice.from, advice.to)
       and is_best(plan, ahead, back, advice.from, advice.to)
     :impossible => every plan: Plan { not works(plan, ahead, back, advice.from, advice.to) }
+      and not connects(ahead, back, advice.from, advice.to)
     :unconfirmed => false
   }
 }

@@ -200,12 +200,14 @@ def follow(directions, start, end, route, trains):
 
     best = best_journey(start, end, route, trains)
     problem = f"{start} to {end}: the poster says {directions!r}, but the best is {best}"
-    if directions == "doubling back will NOT work":
-        assert best is None, problem
-        # Only a crossing allows a journey that isn't doubling back (NOTES.md, question 7).
-        if end in reachable(start, trains[route], trains[REVERSE[route]]):
-            assert diversions_cross(route, trains), f"{start} to {end} can be done"
+    if end not in reachable(start, trains[route], trains[REVERSE[route]]):
+        assert directions == "doubling back will NOT work", problem
         seen["impossible"] += 1
+    elif best is None:
+        assert directions == "ask staff, as there is only a roundabout way", problem
+        # Only a crossing allows a journey that posters don't spell out (NOTES.md, question 7).
+        assert diversions_cross(route, trains), f"{start} to {end} needs directions"
+        seen["roundabout"] += 1
     else:
         legs = re.findall(r"(?:ride|take) (\w+ \w+)(?: to (\w))?", directions)
         assert [(train, leave or end) for train, leave in legs] == best, problem
