@@ -14,17 +14,18 @@
    moment, and each poster tells riders to finish doubling back before its period ends.
 6. **Which clock?** Times are the local clock's, with no zone. An hour that repeats when the clocks
    go back can't be told from its twin.
-7. **What counts as doubling back?** We assume a journey on up to three trains, where each change is
-   to the opposite direction. If two diversions cross, a rider might also get there on four trains
-   or more, or by changing between two trains of the same direction at the crossing. Posters don't
-   offer those, and say that doubling back will not work.
+7. **Should posters spell out every journey?** They give directions for up to three trains, where
+   each change is to the opposite direction. If two diversions cross, the only way may take four
+   trains or more, or a change between two trains of the same direction. Posters then say to ask
+   staff, as there is only a roundabout way.
 
 ## Rules that must always hold
 
 1. A poster never tells me to board or leave a train where it doesn't stop.
 2. A change in one direction leaves the other direction's trains alone.
 3. Contradictory notices are reported together, with the period in which they clash.
-4. If doubling back will get me there, the poster says how.
+4. If doubling back on up to three trains will get me there, the poster says how. It never says that
+   doubling back won't work if the line's trains can get me there.
 5. What a poster says of a period is true for all of it, and no change is left off.
 6. A notice on its own means just what it meant to the old Python reader.
 

@@ -97,8 +97,9 @@ Proved, for all inputs:
 - **Advice.** Unless the direction is unconfirmed, each later station of the line is either a stop
   or has advice, which is to ask staff if the other direction is unconfirmed. A station that trains
   pass says how to get there from the line's last stop before it, if there is one. Advice has the
-  fewest changes, each at the nearest station that will do, and doubling back is only said not to
-  work if it can't. Both are among journeys of up to three trains that reverse at each change.
+  fewest changes, each at the nearest station that will do, among journeys of up to three trains that
+  reverse at each change. If only some other journey on the line works, the advice is to ask staff.
+  Doubling back is only said not to work if no number of the line's trains would get the rider there.
 - **Periods.** A poster's periods for a route are in order and don't overlap. What it says of one is
   true for all of it, and at any other time the trains stop here and go on as usual, or usually
   don't come here and still don't. No route that stops at the station is left off.
@@ -116,8 +117,7 @@ Only tested:
   was chosen, and that periods which look alike are joined. test/rider_test.py reads the printed
   posters of 300 random weekends, and checks each piece of advice against the best journey on an
   independent model.
-- That no other journey on the line would work either, unless two diversions cross. The same script
-  tries that, on any number of trains.
+- That three trains that reverse at each change are enough, unless two diversions cross.
 - Size. Posters for 1,620 stations on 30 lines, with 1,000 notices, take 3 to 5 seconds.
 
 Checked as the program runs: a window ends after it starts, a route has no station twice, a notice's

@@ -34,9 +34,12 @@ pub spec fn works(
   }
 }
 
+// Unlike a plain Int, this count has no limit.
+spec data Trains { count: Int }
+
 // A rider can get there, on any number of trains in either direction.
 pub spec fn connects(ahead: [Station], back: [Station], from: Station, to: Station) -> Bool {
-  any trains: Int { is_within(trains, ahead, back, from, to) }
+  any trains: Trains { is_within(trains.count, ahead, back, from, to) }
 }
 
 spec fn is_within(
@@ -47,10 +50,13 @@ spec fn is_within(
   to: Station,
 ) -> Bool {
   if trains <= 0 { return false }
-  carries(ahead, from, to) or carries(back, from, to) or any turn: Station {
-    is_within(trains - 1, ahead, back, from, turn)
-      and (carries(ahead, turn, to) or carries(back, turn, to))
+  one_train(ahead, back, from, to) or any turn: Station {
+    is_within(trains - 1, ahead, back, from, turn) and one_train(ahead, back, turn, to)
   }
+}
+
+spec fn one_train(ahead: [Station], back: [Station], from: Station, to: Station) -> Bool {
+  carries(ahead, from, to) or carries(back, from, to)
 }
 
 // Where a train goes next, for a rider who boards it at `from`.
@@ -148,6 +154,108 @@ fn interchange(
 
   boarding_points = stops_before(second_train, to)
   stops_after(first_train, from).first_where(turn => boarding_points.has(turn))
+}
+
+// Whether there's any way to get there, even one that no Plan describes.
+pub fn can_reach(ahead: [Station], back: [Station], from: Station, to: Station) -> Bool {
+  claim result == connects(ahead, back, from, to)
+
+  if not ahead.has(to) and not back.has(to) { return false }
+
+  // The earliest position at which the rider is known to be able to board each train.
+  var on_ahead = ahead.find(from) else ahead.size
+  var on_back = back.find(from) else back.size
+  proof one_more_train(ahead, back, from, from)
+  loop {
+    invariant 0 <= on_ahead <= ahead.size and 0 <= on_back <= back.size
+    invariant not ahead[..on_ahead].has(from) and not back[..on_back].has(from)
+    invariant every stop in stops_beyond(ahead, on_ahead) { connects(ahead, back, from, stop) }
+    invariant every stop in stops_beyond(back, on_back) { connects(ahead, back, from, stop) }
+
+    (by_ahead, by_back) = (stops_beyond(ahead, on_ahead), stops_beyond(back, on_back))
+    if by_ahead.has(to) or by_back.has(to) { return true }
+
+    if find_reached(ahead[..on_ahead], by_ahead, by_back) is some(earlier) {
+      proof one_more_train(ahead, back, from, ahead[earlier])
+      on_ahead = earlier
+    } else if find_reached(back[..on_back], by_ahead, by_back) is some(earlier) {
+      proof one_more_train(ahead, back, from, back[earlier])
+      on_back = earlier
+    } else {
+      spec reached = by_ahead + by_back
+      proof stays_beyond(ahead, on_ahead, from, reached)
+      proof stays_beyond(back, on_back, from, reached)
+      prove every trains: Trains { not is_within(trains.count, ahead, back, from, to) } by {
+        no_way_out(trains.count, ahead, back, from, reached)
+      }
+
+      return false
+    }
+  }
+}
+
+fn stops_beyond(stops: [Station], position: Size) -> [Station] {
+  stops[min(position + 1, stops.size)..]
+}
+
+fn find_reached(stops: [Station], by_ahead: [Station], by_back: [Station]) -> Size? {
+  stops.find_where(stop => by_ahead.has(stop) or by_back.has(stop))
+}
+
+proof fn one_more_train(ahead: [Station], back: [Station], from: Station, turn: Station) {
+  require turn == from or connects(ahead, back, from, turn)
+
+  claim every to: Station {
+    if one_train(ahead, back, turn, to) { connects(ahead, back, from, to) }
+  }
+
+  prove every to: Station {
+    if one_train(ahead, back, from, to) {
+      is_within(Trains { count: 1 }.count, ahead, back, from, to)
+    }
+  }
+
+  prove every trains: Trains {
+    every to: Station {
+      if is_within(trains.count, ahead, back, from, turn) and one_train(ahead, back, turn, to) {
+        is_within(Trains { count: trains.count + 1 }.count, ahead, back, from, to)
+      }
+    }
+  }
+}
+
+// This train takes a rider from `from`, or from any of the reached stations, only to one of those.
+spec fn adds_nothing(stops: [Station], from: Station, reached: [Station]) -> Bool {
+  every j in 0..stops.size {
+    every i in 0..j {
+      if stops[i] == from or reached.has(stops[i]) { reached.has(stops[j]) }
+    }
+  }
+}
+
+proof fn stays_beyond(stops: [Station], position: Int, from: Station, reached: [Station]) {
+  require 0 <= position <= stops.size
+  require every i in 0..position { stops[i] != from and not reached.has(stops[i]) }
+  require every j in position + 1..stops.size { reached.has(stops[j]) }
+
+  claim adds_nothing(stops, from, reached)
+}
+
+// If no single train takes a rider away from these stations, then no number of them does.
+proof fn no_way_out(
+  trains: Int,
+  ahead: [Station],
+  back: [Station],
+  from: Station,
+  reached: [Station],
+) {
+  require adds_nothing(ahead, from, reached), adds_nothing(back, from, reached)
+
+  claim every to: Station {
+    if is_within(trains, ahead, back, from, to) { reached.has(to) }
+  }
+
+  if trains > 0 { no_way_out(trains - 1, ahead, back, from, reached) }
 }
 
 pub fn stops_after(stops: [Station], from: Station) -> [Station] {

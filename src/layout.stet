@@ -85,6 +85,7 @@ fn directions(way: Way, route: Route, network: Network) -> Text {
     :double_back(:ride_past(turn)) => "ride {ahead} to {network.name(turn)}, then take {back}"
     :double_back(:go_back(turn)) => "ride {back} to {network.name(turn)}, then take {ahead}"
     :double_back(:go_back_and_past(first, second)) => "ride {back} to {network.name(first)}, ride {ahead} to {network.name(second)}, then take {back}"
+    :roundabout => "ask staff, as there is only a roundabout way"
     :impossible => "doubling back will NOT work"
     :unconfirmed => "ask staff, as {back} is not confirmed"
   }

@@ -1,6 +1,6 @@
 // What riders at one station need to know about one route during one period.
 import ./doubling_back {
-  Plan, carries, connects, find_plan, is_best, onward_from, stops_after, works,
+  Plan, can_reach, carries, connects, find_plan, is_best, onward_from, stops_after, works,
 }
 import ./network { Route, Station }
 import ./rules { Scene }
@@ -9,6 +9,7 @@ import ./timeline { Period }
 
 pub type Way =
   | double_back(Plan)
+  | roundabout  // No Plan works, but some other journey does, where two diversions cross.
   | impossible
   | unconfirmed  // It depends on the other direction, whose notices contradict each other.
 
@@ -37,8 +38,9 @@ spec fn is_right(advice: Advice, ahead: [Station], other_direction: List<Station
   match advice.way {
     :double_back(plan) => works(plan, ahead, back, advice.from, advice.to)
       and is_best(plan, ahead, back, advice.from, advice.to)
-    :impossible => every plan: Plan { not works(plan, ahead, back, advice.from, advice.to) }
-      and not connects(ahead, back, advice.from, advice.to)
+    :roundabout | :impossible => (every plan: Plan {
+      not works(plan, ahead, back, advice.from, advice.to)
+    }) and (advice.way is :roundabout) == connects(ahead, back, advice.from, advice.to)
     :unconfirmed => false
   }
 }
@@ -154,6 +156,9 @@ fn advise(ahead: [Station], other_direction: Service, from: Station, to: Station
     and is_right(result, ahead, other_direction.confirmed_stops())
 
   :stops_at(back) = other_direction else return Advice { from, to, way: :unconfirmed }
-  plan = find_plan(ahead, back, from, to) else return Advice { from, to, way: :impossible }
-  Advice { from, to, way: :double_back(plan) }
+  if find_plan(ahead, back, from, to) is some(plan) {
+    return Advice { from, to, way: :double_back(plan) }
+  }
+
+  Advice { from, to, way: if can_reach(ahead, back, from, to) { :roundabout } else { :impossible } }
 }

@@ -316,7 +316,7 @@ def main():
             raise
 
     print(dict(seen))
-    assert len(+seen) == 8, "the weekends no longer exercise every kind of case"
+    assert len(+seen) == 9, "the weekends no longer exercise every kind of case"
 
 
 main()
