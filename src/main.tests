@@ -174,3 +174,12 @@ test "a journey on two trains of one direction isn't called impossible" with sce
     expect page.contains("For E: doubling back will NOT work.\n")
   })
 }
+
+test "a rider is warned where a train may have already made its next stops" with scenarios {
+  with_examples(() => {
+    // Trains run A X B C D X E, so only half of those at X are going to B.
+    expect poster_at_crossing("X", ["Red/N A-B * VIA/Blue", "Red/N D-E * VIA/Pink"]).contains(
+      "Then: B, C, D, X, E.\n    Check before you board, as each train stops here more than once. The last time, it goes on ONLY to E.\n"
+    )
+  })
+}
