@@ -239,8 +239,18 @@ def check_entry(sentences, station, route, trains):
         assert sentences[0] == "Trains stop here. This is the last stop."
     seen["diverted here"] += station not in usual
 
+    # A rider may board at any call. If one doesn't lead to all of those stops, they must be warned.
+    advice = sentences[1:]
+    rides = [stops[at + 1 :] for at, stop in enumerate(stops) if stop == station]
+    if any(ride != reached for ride in rides):
+        sure = min(rides, key=len)
+        rest = f"goes on ONLY to {', '.join(sure)}" if sure else "makes NO more stops"
+        warning = "Check before you board, as each train stops here more than once."
+        assert advice[:1] == [f"{warning} The last time, it {rest}."], f"no warning at {station}"
+        advice = advice[1:]
+
     has_arrival = False
-    for sentence in sentences[1:]:
+    for sentence in advice:
         if arrival := re.fullmatch(r"To get here from (\w): (.*)\.", sentence):
             follow(arrival[2], arrival[1], station, route, trains)
             has_arrival = True
