@@ -40,6 +40,8 @@
   one. Stops on a diversion don't count, since their own posters say how.
 - A station on a diversion has advice for the line's stations after the point where the trains that
   stop there left their line.
+- Where two diversions bring a train to one station more than once, that station's poster warns of
+  it, and says where the train goes after its last call. Advice is for its first call.
 - If one direction's notices clash, the other's stops are still shown, but in place of doubling back
   its riders are told to ask staff.
 - Three notices that all contradict each other are reported as three pairs.

@@ -30,7 +30,7 @@ fn section_text(section: Section, station: Station, network: Network) -> Text {
   var out = "{section.route.title()}\n"
   for entry in section.entries {
     out.add("  {entry.window.in_words()}\n")
-    for sentence in sentences(entry.report, section.route, network) {
+    for sentence in sentences(entry.report, station, section.route, network) {
       out.add(paragraph(4, sentence))
     }
   }
@@ -45,7 +45,7 @@ fn usual_service(station: Station, route: Route) -> Str {
   "trains stop here and go on as usual"
 }
 
-fn sentences(report: Report, route: Route, network: Network) -> List<Text> {
+fn sentences(report: Report, station: Station, route: Route, network: Network) -> List<Text> {
   match report {
     :unconfirmed => ["Service is NOT CONFIRMED. Ask staff before you travel."]
     :stops(onward, missed) => {
@@ -55,7 +55,9 @@ fn sentences(report: Report, route: Route, network: Network) -> List<Text> {
         "Then: {names(onward, network)}."
       }
 
-      ["Trains stop here. {next}"] + departures(missed, route, network)
+      ["Trains stop here. {next}"]
+        + last_call_warning(onward, station, network)
+        + departures(missed, route, network)
     }
     :passes(arrival, missed) => {
       var lines: List<Text> = ["Trains do NOT stop here."]
@@ -68,6 +70,17 @@ fn sentences(report: Report, route: Route, network: Network) -> List<Text> {
       lines + departures(missed, route, network)
     }
   }
+}
+
+// Where two diversions cross, a train at the platform may have already made some of the next stops.
+fn last_call_warning(onward: [Station], station: Station, network: Network) -> List<Text> {
+  last_call = onward.find_last(station) else return []
+  rest = match onward[last_call + 1..] {
+    [] => "makes NO more stops"
+    stops => "goes on ONLY to {names(stops, network)}"
+  }
+
+  ["Check before you board, as each train stops here more than once. The last time, it {rest}."]
 }
 
 // Destinations that are reached in the same way share a sentence.

@@ -181,5 +181,10 @@ test "a rider is warned where a train may have already made its next stops" with
     expect poster_at_crossing("X", ["Red/N A-B * VIA/Blue", "Red/N D-E * VIA/Pink"]).contains(
       "Then: B, C, D, X, E.\n    Check before you board, as each train stops here more than once. The last time, it goes on ONLY to E.\n"
     )
+    expect poster_at_crossing("X", [
+      "Red/N A-B * VIA/Blue",
+      "Red/N D-E * VIA/Pink",
+      "Red/N E * SKIP",
+    ]).contains("The last time, it makes NO more stops.\n")
   })
 }
