@@ -188,3 +188,15 @@ test "a rider is warned where a train may have already made its next stops" with
     ]).contains("The last time, it makes NO more stops.\n")
   })
 }
+
+test "a stop can't be mistaken for a skipped station of the same name" with scenarios {
+  with_examples(() => {
+    write_file(
+      "network",
+      "station A Loop\nstation W1 Western\nstation W2 Western\nline Red N A W1 W2",
+    )
+    write_file("notices", "Red/N W1 {weekend} SKIP")
+    expect run_command("posters network notices --station A").stdout
+      .contains("Then: Western (W2).\n    For Western (W1): ride Red northbound to Western (W2),")
+  })
+}
