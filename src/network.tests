@@ -28,3 +28,27 @@ test refusal {
 test "a record that's too short, or of no known kind, is refused" {
   expect refusal(each("station C", "line Red N A", "depot D Yard")).starts_with("3: expected")
 }
+
+// A rider would take spellings of one place for the same name.
+table Spelling    | typed: Str        | place: Int {
+  plain           | "Café Row"        | 1
+  capitals        | "CAFÉ ROW"        | 1
+  separate_accent | "Cafe\u{301} Row" | 1
+  no_break_space  | "Café\u{a0}Row"   | 1
+  shorter         | "Café"            | 2
+  other           | "Zoo"             | 3
+}
+
+test "a name is shown with its code just when another station shares it" (
+  spellings: List<Spelling>,
+) {
+  var file = ""
+  for index, spelling in spellings { file.add("station S{index} {spelling.typed}\n") }
+
+  network = Network.parse(file)
+  for index, spelling in spellings {
+    is_shared = spellings.count(other => other.place == spelling.place) > 1
+    code = if is_shared { " (S{index})" } else { "" }
+    expect network.name("S{index}") == "{spelling.typed}{code}"
+  }
+}
