@@ -45,4 +45,5 @@
 - If one direction's notices clash, the other's stops are still shown, but in place of doubling back
   its riders are told to ask staff.
 - Three notices that all contradict each other are reported as three pairs.
-- Posters show stations by name, so stations that a rider could confuse need different names.
+- Posters show stations by name. If two in the network share a name, whatever its case or spacing,
+  each is shown with its code, as in "Western (W2)".

@@ -1,4 +1,5 @@
 // The stations and lines as they are when nothing has changed.
+import unicode
 import ./records { Record }
 
 // A station's code, such as MKT.
@@ -66,6 +67,7 @@ pub fn Network.parse(file: Str) -> Network {
     }
   }
 
+  network.tell_namesakes_apart()
   network
 }
 
@@ -105,6 +107,18 @@ fn Network.add_line(edit self, record: Record, line: Str, letter: Str, codes: [S
   route = Route { line, heading, stations }
   @routes.extend([route, route.reversed()])
 }
+
+// Trains may stop at just one of two stations that share a name, so each is shown with its code.
+fn Network.tell_namesakes_apart(edit self) {
+  var counts = Map<Text, Int>()
+  for _, name in @names { counts.increment(as_read(name)) }
+  for code, edit name in @names {
+    if counts.get(as_read(name)) != 1 { name.add(" ({code})") }
+  }
+}
+
+// Leaves out the differences in typing that a rider wouldn't notice.
+fn as_read(name: Str) -> Text { unicode.name_key(unicode.words(name).join(" ")) }
 
 // The shorthand uses punctuation between codes, so a code can't have any.
 fn check_code(record: Record, code: Str) {
