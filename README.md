@@ -103,8 +103,9 @@ Proved, for all inputs:
 - **Periods.** A poster's periods for a route are in order and don't overlap. What it says of one is
   true for all of it, and at any other time the trains stop here and go on as usual, or usually
   don't come here and still don't. No route that stops at the station is left off.
-- **Reading.** No record of the notices file is dropped. A notice that's accepted is for one of the
-  network's routes, and a diversion has just the borrowed line's stations between its junctions.
+- **Reading.** Once the notices file has been split into records, none is dropped, and no notice is
+  changed after it's read. A notice that's accepted is for one of the network's routes, and a
+  diversion has just the borrowed line's stations between its junctions.
 - **A notice on its own** gives the stops of the Python reader's three formulas, as copied by hand
   into a claim in src/service.stet.
 

@@ -64,6 +64,13 @@ fn read_notices(file: cli.File, network: Network) -> List<Notice> {
     any records.split(_) returned sources { result.map(notice => notice.source) == sources }
   }
 
+  // Nothing changes a notice once it has been read.
+  claim if succeeds {
+    every notice in result {
+      any read_notice(_, used) returned found { used == network and found == notice }
+    }
+  }
+
   var notices = List<Notice>(), bad_records = List<BadRecord>()
   all_sources = records.split(read_file(file))
   for at, source in all_sources {
@@ -101,7 +108,9 @@ fn chosen_stations(network: Network, choice: Choice) -> List<Station> {
 // A clash doesn't hold the posters back, since they promise nothing of the trains that it affects.
 fn print_posters(network: Network, notices_file: cli.File, choice: Choice) -> u8 {
   claim if succeeds {
-    any read_notices(_, _) returned notices { (result == all_is_well) == clash.is_absent(notices) }
+    any read_notices(_, _) returned notices {
+      result == if clash.is_absent(notices) { 0 } else { 1 }
+    }
   }
 
   stations = chosen_stations(network, choice)
@@ -116,7 +125,9 @@ fn print_posters(network: Network, notices_file: cli.File, choice: Choice) -> u8
 
 fn check_notices(network: Network, notices_file: cli.File) -> u8 {
   claim if succeeds {
-    any read_notices(_, _) returned notices { (result == all_is_well) == clash.is_absent(notices) }
+    any read_notices(_, _) returned notices {
+      result == if clash.is_absent(notices) { 0 } else { 1 }
+    }
   }
 
   clashes = clash.find_all(read_notices(notices_file, network))
