@@ -90,10 +90,10 @@ Proved, for all inputs:
 - **Directions.** A notice for one direction never changes the other direction's stops, or makes
   them unconfirmed.
 - **Clashes.** A pair is found just when it's one of the three kinds above and both are in force,
-  with its reason and exactly that time. Unless input or output fails, `check` and `posters` choose
-  exit code 0 just when there's no such pair. Notices that don't clash can be obeyed together: some
-  track is left, trains stop at the new ends of the part that all shortenings allow, and no
-  diversion is cut in two or displaced by another.
+  with its reason and exactly that time. Unless input or output fails, `check` and `posters` print
+  every such pair and choose exit code 1, or choose 0 if there's none. Notices that don't clash can
+  be obeyed together: some track is left, trains stop at the new ends of the part that all
+  shortenings allow, and no diversion is cut in two or displaced by another.
 - **Advice.** Unless the direction is unconfirmed, each later station of the line is either a stop
   or has advice, which is to ask staff if the other direction is unconfirmed. A station that trains
   pass says how to get there from the line's last stop before it, if there is one. Advice has the
@@ -114,10 +114,11 @@ Only tested:
 - Splitting the files into records, and turning their text into stations, lines, stretches and
   times. Agreement with the Python reader is tried on every stretch and change of a small network,
   and on damaged notices. Nothing is proved about the Python code.
-- The words of posters and clashes, that each is printed once, that main returns the exit code that
-  was chosen, and that periods which look alike are joined. test/rider_test.py reads the printed
-  posters of 300 random weekends, and checks each piece of advice against the best journey on an
-  independent model.
+- The words of posters and clashes, which include telling apart stations that share a name, and the
+  warning where a train calls more than once. Also that each poster is printed, that nothing is
+  printed twice, that main returns the exit code that was chosen, and that periods which look alike
+  are joined. test/rider_test.py reads the printed posters of 300 random weekends, and checks each
+  piece of advice against the best journey on an independent model.
 - That three trains that reverse at each change are enough, unless two diversions cross.
 - Size. Posters for 1,620 stations on 30 lines, with 1,000 notices, take 3 to 5 seconds.
 

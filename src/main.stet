@@ -113,10 +113,21 @@ fn print_posters(network: Network, notices_file: cli.File, choice: Choice) -> u8
     }
   }
 
+  // No clash goes unreported.
+  claim if succeeds {
+    any read_notices(_, _) returned notices {
+      every found in clash.find_all(notices) { io.print_error(found.in_words()) called }
+    }
+  }
+
   stations = chosen_stations(network, choice)
   notices = read_notices(notices_file, network)
   clashes = clash.find_all(notices)
-  for found in clashes { io.print_error(found.in_words()) }
+  for at, found in clashes {
+    invariant every done in clashes[..at] { io.print_error(done.in_words()) called }
+
+    io.print_error(found.in_words())
+  }
 
   timelines = network.routes.map(route => timeline.of(route, notices))
   for station in stations { print(layout.text(poster.of(station, timelines), network)) }
@@ -130,8 +141,20 @@ fn check_notices(network: Network, notices_file: cli.File) -> u8 {
     }
   }
 
+  // No clash goes unreported.
+  claim if succeeds {
+    any read_notices(_, _) returned notices {
+      every found in clash.find_all(notices) { print(found.in_words()) returned _ }
+    }
+  }
+
   clashes = clash.find_all(read_notices(notices_file, network))
-  for found in clashes { print(found.in_words()) }
+  for at, found in clashes {
+    invariant every done in clashes[..at] { print(done.in_words()) returned _ }
+
+    print(found.in_words())
+  }
+
   if not clashes.is_empty() { return needs_attention }
 
   print("No notices contradict each other.")
