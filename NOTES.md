@@ -18,6 +18,11 @@
    each change is to the opposite direction. If two diversions cross, the only way may take four
    trains or more, or a change between two trains of the same direction. Posters then say to ask
    staff, as there is only a roundabout way.
+8. **Do two notices still clash if a third makes their quarrel moot?** We assume so. If a line is
+   shortened to A-D and D is skipped, the whole direction is unconfirmed, even while a third notice
+   shortens it to A-B. The alternative is to confirm the stops from A to B.
+9. **Is a station's code enough to tell it from another of the same name?** We assume so, though
+   riders may not know the codes. The alternative is to refuse a network that repeats a name.
 
 ## Rules that must always hold
 
