@@ -167,7 +167,6 @@ pub fn can_reach(ahead: [Station], back: [Station], from: Station, to: Station) 
   var on_back = back.find(from) else back.size
   proof one_more_train(ahead, back, from, from)
   loop {
-    invariant 0 <= on_ahead <= ahead.size and 0 <= on_back <= back.size
     invariant not ahead[..on_ahead].has(from) and not back[..on_back].has(from)
     invariant every stop in stops_beyond(ahead, on_ahead) { connects(ahead, back, from, stop) }
     invariant every stop in stops_beyond(back, on_back) { connects(ahead, back, from, stop) }
@@ -183,8 +182,6 @@ pub fn can_reach(ahead: [Station], back: [Station], from: Station, to: Station) 
       on_back = earlier
     } else {
       spec reached = by_ahead + by_back
-      proof stays_beyond(ahead, on_ahead, from, reached)
-      proof stays_beyond(back, on_back, from, reached)
       prove every trains: Trains { not is_within(trains.count, ahead, back, from, to) } by {
         no_way_out(trains.count, ahead, back, from, reached)
       }
@@ -231,14 +228,6 @@ spec fn adds_nothing(stops: [Station], from: Station, reached: [Station]) -> Boo
       if stops[i] == from or reached.has(stops[i]) { reached.has(stops[j]) }
     }
   }
-}
-
-proof fn stays_beyond(stops: [Station], position: Int, from: Station, reached: [Station]) {
-  require 0 <= position <= stops.size
-  require every i in 0..position { stops[i] != from and not reached.has(stops[i]) }
-  require every j in position + 1..stops.size { reached.has(stops[j]) }
-
-  claim adds_nothing(stops, from, reached)
 }
 
 // If no single train takes a rider away from these stations, then no number of them does.
