@@ -2,27 +2,10 @@
 
 ## Open questions about the spec
 
-1. **What do the authority's files look like?** SPEC.md gives no syntax, so the shorthand and the
-   network file in README.md are our own.
-2. **Do diverted trains stop where the line that they borrow is skipping?** We assume not. The
-   platform may be shut, and it's safer to promise too few stops than too many. The borrowed line's
-   shortenings and diversions apply only to its own trains.
-3. **Do two shortenings with different ends contradict each other?** We assume not: trains run on
-   the part that both allow.
-4. **Can riders change direction at every station?** We assume so, wherever both directions stop.
-5. **How long does a journey take?** There's no timetable, so advice holds for the service at one
-   moment, and each poster tells riders to finish doubling back before its period ends.
-6. **Which clock?** Times are the local clock's, with no zone. An hour that repeats when the clocks
-   go back can't be told from its twin.
-7. **Should posters spell out every journey?** They give directions for up to three trains, where
-   each change is to the opposite direction. If two diversions cross, the only way may take four
-   trains or more, or a change between two trains of the same direction. Posters then say to ask
-   staff, as there is only a roundabout way.
-8. **Do two notices still clash if a third makes their quarrel moot?** We assume so. If a line is
-   shortened to A-D and D is skipped, the whole direction is unconfirmed, even while a third notice
-   shortens it to A-B. The alternative is to confirm the stops from A to B.
-9. **Is a station's code enough to tell it from another of the same name?** We assume so, though
-   riders may not know the codes. The alternative is to refuse a network that repeats a name.
+1. **Should a poster warn that its doubling back needs a train's earlier call?** Where two diversions
+   cross, a rider who changes there may board a train that has already been where they're going. We
+   assume not: the sentence stays as it is, any way that does without that call is added, and only
+   the crossing's own poster has a warning.
 
 ## Rules that must always hold
 
@@ -33,22 +16,62 @@
    doubling back won't work if the line's trains can get me there.
 5. What a poster says of a period is true for all of it, and no change is left off.
 6. A notice on its own means just what it meant to the old Python reader.
+7. Every way on a poster works, step by step, for the whole of its period, and never relies on a
+   train that's unconfirmed.
+8. If there's a way of at most three trains and two walks, my advice is never a dead end, and no way
+   is quicker than the quickest shown.
 
 ## Other rules
 
+Files and notices:
+
 - A file's lines may end with LF, CR LF, CR or any other Unicode line ending, even a form feed.
 - A line is one row of stations, with no branches or loops. Give a branch a line of its own.
-- Advice keeps to one line. Other lines that stop at the station have their own part of the poster.
-- Advice uses as few changes of train as it can, each at the nearest station that will do. Where
-  two diversions cross, that can be no change at all, just the other direction's train.
+- A walk joins two different stations that are named above it, either way, whatever the notices say.
+  It takes 1 to 60 whole minutes, written in digits alone. A pair can't be given twice, in either
+  order.
+- Times are the local clock's, with no zone. An hour that repeats when the clocks go back can't be
+  told from its twin.
+- Shortening or diverting a borrowed line doesn't shut its stations to diverted trains. That takes a
+  skip.
+- Two shortenings with different ends don't contradict each other: trains run on the part that both
+  allow.
+- Two notices still clash if a third makes their quarrel moot.
+- Three notices that all contradict each other are reported as three pairs.
+
+Advice:
+
+- There's no timetable, so advice holds for the service at one moment. Riders can change trains at
+  any station where both stop.
+- Doubling back keeps to one line, on up to three trains that reverse at each change. It uses as few
+  changes as it can, each at the nearest station that will do. Where two diversions cross, that can
+  be no change at all, just the other direction's train.
+- A way has at most three trains and two walks, in any order. Its trains are of any confirmed
+  direction of any line, diversions included. Boarding where they call more than once counts only
+  for the stops after their last call.
+- A way takes its walks' minutes, 5 for each train, and 2 for each stop after boarding, including the
+  one where the rider leaves. The best is the quickest. Ties go to fewer trains, then fewer walks,
+  then the first step that differs: a train before a walk, the line or walk listed first, the line's
+  listed direction, the shorter ride.
+- If doubling back works, the best way is added only if it's strictly quicker, timed alike. Doubling
+  back that needs an earlier call than the last is slower than any way.
+- If doubling back doesn't work, the best way is given in its place. With no way, riders are told to
+  ask staff if the other direction's notices clash, or if only a roundabout journey on the line would
+  do. Otherwise they're told that doubling back will NOT work.
 - A station that trains pass says how to get there from the line's last stop before it, if there is
   one. Stops on a diversion don't count, since their own posters say how.
 - A station on a diversion has advice for the line's stations after the point where the trains that
   stop there left their line.
 - Where two diversions bring a train to one station more than once, that station's poster warns of
-  it, and says where the train goes after its last call. Advice is for its first call.
-- If one direction's notices clash, the other's stops are still shown, but in place of doubling back
-  its riders are told to ask staff.
-- Three notices that all contradict each other are reported as three pairs.
+  it, and says where the train goes after its last call. Stops after its first call get no advice.
+
+Posters:
+
+- "Or from" comes straight after "To get here from", and "Or for" after all of a period's "For"
+  sentences. Destinations with the same words share a sentence, in line order, and sentences of each
+  kind go in order of their first destination.
+- A period ends when any line's notice changes what it says. Neighbors that read the same are joined.
+- A poster that gives a way ends with "Finish your journey before the period ends." One that only
+  doubles back has the reminder for doubling back.
 - Posters show stations by name. If two in the network share a name, whatever its case or spacing,
   each is shown with its code, as in "Western (W2)".
