@@ -37,6 +37,10 @@ matters.
     station OLD Old Town
     station MKT Market
     line Red N HBR OLD MKT
+    walk OLD MKT 9
+
+A `walk` says that riders can walk between two stations named above it, either way, in that many
+minutes, from 1 to 60.
 
 **A notice** has a line and direction, a stretch, a window and a change.
 

@@ -17,3 +17,8 @@ station PRK Park
 line Red N HBR OLD MKT MUS LIB UNI ZOO AIR
 line Blue N DOC MKT CAN FDY UNI STA
 line Green E WES CAN MUS PRK
+
+walk OLD MKT 9
+walk MUS LIB 12
+walk LIB UNI 4
+walk ZOO STA 6

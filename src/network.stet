@@ -1,4 +1,4 @@
-// The stations and lines as they are when nothing has changed.
+// The stations, lines and walks as they are when nothing has changed.
 import unicode
 import ./records { Record }
 
@@ -38,9 +38,19 @@ pub fn Route.reversed(self) -> Route {
 
 pub fn Route.title(self) -> Text { "{@line} {@heading.word}" }
 
+pub type WalkMinutes = Int where 1 <= it <= 60
+
+// Riders can walk between two stations, either way, whatever the notices say.
+pub data Walk { a: Station, b: Station, minutes: WalkMinutes }
+
+pub fn Walk.joins(self, from: Str, to: Str) -> Bool {
+  (@a == from and @b == to) or (@a == to and @b == from)
+}
+
 pub type Network {
   pub readonly names: Map<Station, Text> = Map(),
   pub readonly routes: List<Route> = [],  // Both directions of each line.
+  pub readonly walks: List<Walk> = [],
 }
   // A line has just two routes, each the reverse of the other. Otherwise, a notice for one of them
   // could be missed when riders are sent back on it.
@@ -62,8 +72,10 @@ pub fn Network.parse(file: Str) -> Network {
     match words {
       ["station", code, _, ..] => network.add_station(record, code, words[2..].join(" "))
       ["line", line, letter, _, _, ..] => network.add_line(record, line, letter, words[3..])
-      else =>
-        fail record.refused("expected `station CODE NAME` or `line NAME DIRECTION CODE CODE...`")
+      ["walk", a, b, minutes] => network.add_walk(record, a, b, minutes)
+      else => fail record.refused(
+        "expected `station CODE NAME`, `line NAME DIRECTION CODE CODE...` or `walk CODE CODE MINUTES`"
+      )
     }
   }
 
@@ -96,16 +108,34 @@ fn Network.add_line(edit self, record: Record, line: Str, letter: Str, codes: [S
 
   var stations = List<Station>()
   for code in codes {
-    if not @names.has(code) {
-      fail record.refused("there's no station {code} above this line")
-    }
-
+    @check_station(record, code)
     if stations.has(code) { fail record.refused("{code} is on the line twice") }
     stations.push(code)
   }
 
   route = Route { line, heading, stations }
   @routes.extend([route, route.reversed()])
+}
+
+fn Network.add_walk(edit self, record: Record, a: Str, b: Str, digits: Str) {
+  @check_station(record, a)
+  @check_station(record, b)
+  if a == b { fail record.refused("a walk needs two different stations") }
+  if @walks.any(walk => walk.joins(a, b)) {
+    fail record.refused("there's already a walk between {a} and {b}")
+  }
+
+  minutes = parse_minutes(digits)
+    else fail record.refused("{digits} isn't a whole number of minutes from 1 to 60")
+  @walks.push(Walk { a, b, minutes })
+}
+
+fn parse_minutes(digits: Str) -> WalkMinutes? { WalkMinutes.of(try digits.parse_digits(10)) }
+
+fn Network.check_station(self, record: Record, code: Str) {
+  if not @names.has(code) {
+    fail record.refused("there's no station {code} above this line")
+  }
 }
 
 // Trains may stop at just one of two stations that share a name, so each is shown with its code.

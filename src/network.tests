@@ -25,6 +25,23 @@ test refusal {
   "line Red N A B\nline Red S B A" => "4: there's already a line Red"
 }
 
+test "a walk takes from 1 to 60 minutes" {
+  minutes = each(1, 60)
+  expect Network.parse("{two_stations}walk B A {minutes}").walks
+    == [Walk { a: "B", b: "A", minutes }]
+  expect refusal("walk A B {each("0", "61", "-4", "+4", "4.5", "four", "18446744073709551620")}")
+    .ends_with(" isn't a whole number of minutes from 1 to 60")
+}
+
+test "a walk joins two different stations that are named above it, and is given once" {
+  expect refusal(each("walk A C 4", "walk C A 4\nstation C Dock"))
+    == "3: there's no station C above this line"
+  expect refusal("walk A A 4") == "3: a walk needs two different stations"
+  expect refusal("walk A B 4\nwalk A B 4") == "4: there's already a walk between A and B"
+  expect refusal("walk A B 60\nwalk B A 5") == "4: there's already a walk between B and A"
+  expect refusal(each("walk A B", "walk A B 4 min")).starts_with("3: expected")
+}
+
 test "a record that's too short, or of no known kind, is refused" {
   expect refusal(each("station C", "line Red N A", "depot D Yard")).starts_with("3: expected")
 }
