@@ -1,9 +1,10 @@
 // A small network and short ways to write its notices, for the other modules' tests.
 import time
-import ./network { Network, Route }
+import ./network { Network, Route, Station, Walk, WalkMinutes }
 import ./notice { Notice }
 import ./reader { read_notice }
 import ./records { Record }
+import ./transit { Step, Transit }
 import ./window { Window }
 
 // Each station is a letter. Blue runs the other way round from Red, and Green is an express.
@@ -43,3 +44,18 @@ pub fn on_saturday(code: Str, start_hour: Int, end_hour: Int) -> Notice {
 pub fn saturday(hour: Int) -> Moment {
   time.Date { year: 2027, month: 1, day: 9 }.start_of_day() + 1h * hour
 }
+
+// Each station is a letter, so trains look like "ABC CBA", and walks like "AB4 BD12".
+pub fn transit_of(trains: Str, walks: Str = "") -> Transit {
+  Transit {
+    trains: trains.words().map(stops => stops.chars.map(letter => "{letter}")),
+    walks: walks.words().map(walk => Walk {
+      a: walk[..1],
+      b: walk[1..2],
+      minutes: walk[2..].to_int() else panic("the test's walk has its minutes"),
+    }),
+  }
+}
+
+pub fn ride(route: Size, to: Station) -> Step { Step { by: :train(route), to } }
+pub fn walk(minutes: WalkMinutes, to: Station) -> Step { Step { by: :foot(minutes), to } }
