@@ -14,6 +14,11 @@ pub type Means = train(Size) | foot(WalkMinutes)
 
 pub data Step { by: Means, to: Station }
 
+pub fn is_within_limits(steps: [Step]) -> Bool {
+  steps.count(step => step.by is :train(_)) <= max_trains
+    and steps.count(step => step.by is :foot(_)) <= max_walks
+}
+
 // Returns none unless the steps can be followed one by one from `from`, and end at `to`.
 pub fn Transit.minutes(self, steps: [Step], from: Station, to: Station) -> Int? {
   var total = 0

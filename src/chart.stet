@@ -1,0 +1,70 @@
+// The trains and walks of one moment, with a number for each station, so that a search is quick.
+import ./network { Station, WalkMinutes }
+import ./transit { Transit }
+
+// A station's number.
+pub type Place = Size
+
+// A rider can only count on a train that's making its last call at the station.
+pub data Call { place: Place, can_board: Bool }
+
+pub data Path { a: Place, b: Place, minutes: WalkMinutes }
+
+// What arrives at one place: each call as its train and its position there, and each path.
+pub data Links { calls: List<(Size, Size)> = [], paths: List<Size> = [] }
+
+// `trains` and `paths` are in the order of the transit's trains and walks.
+pub type Chart {
+  pub readonly transit: Transit,
+  pub readonly places: Map<Station, Place>,
+  pub readonly stations: List<Station>,  // The station at each place.
+  pub readonly trains: List<List<Call>>,
+  pub readonly paths: List<Path>,
+  pub readonly links: List<Links>,
+}
+
+pub fn Chart.new(take transit: Transit) -> Chart {
+  places = number_stations(transit)
+  trains = transit.trains.map(stops => calls_of(stops, places))
+  paths = transit.walks.map(walk => {
+    Path { a: place_of(walk.a, places), b: place_of(walk.b, places), minutes: walk.minutes }
+  })
+
+  links = links_of(places.size, trains, paths)
+  Chart { transit, stations: places.keys(), places, trains, paths, links }
+}
+
+fn number_stations(transit: Transit) -> Map<Station, Place> {
+  var places = Map<Station, Place>()
+  for stops in transit.trains + transit.walks.map(walk => [walk.a, walk.b]) {
+    for stop in stops {
+      if not places.has(stop) { places[stop] = places.size }
+    }
+  }
+
+  places
+}
+
+fn place_of(station: Station, places: Map<Station, Place>) -> Place {
+  places.get(station) else panic("every stop and each end of a walk has a number")
+}
+
+fn calls_of(stops: [Station], places: Map<Station, Place>) -> List<Call> {
+  List.filled_by(stops.size, at => {
+    Call { place: place_of(stops[at], places), can_board: not stops[at + 1..].has(stops[at]) }
+  })
+}
+
+fn links_of(place_count: Size, trains: [List<Call>], paths: [Path]) -> List<Links> {
+  var links = List.filled(place_count, Links {})
+  for train, calls in trains {
+    for position, call in calls { links[call.place].calls.push((train, position)) }
+  }
+
+  for index, path in paths {
+    links[path.a].paths.push(index)
+    links[path.b].paths.push(index)
+  }
+
+  links
+}
