@@ -181,7 +181,7 @@ spec fn is_steady(window: Window, notices: [Notice]) -> Bool {
 }
 
 // Cuts time wherever a notice starts or ends.
-fn steady_windows(notices: [Notice]) -> List<Window> {
+pub fn steady_windows(notices: [Notice]) -> List<Window> {
   claim every window in result { is_steady(window, notices) }
   claim every j in 0..result.size {
     every i in 0..j { result[i].end <= result[j].start }
