@@ -4,6 +4,7 @@ import unicode/wrapping
 import ./network { Network, Route, Station }
 import ./poster { Poster, Section }
 import ./report { Advice, Report, Way }
+import ./transit { Means, Step }
 
 const width = 72
 
@@ -15,15 +16,17 @@ pub fn text(poster: Poster, network: Network) -> Text {
   }
 
   if poster.sections.is_empty() { page.add("\nNo line serves this station.\n") }
-  if poster.sections.any(section => section.entries.any(entry => doubles_back(entry.report))) {
+  if has_advice(poster, advice => advice.way is :steps(_)) {
+    page.add("\nFinish your journey before the period ends.\n")
+  } else if has_advice(poster, advice => advice.way is :double_back(_)) {
     page.add("\nIf you double back, finish your journey before the period ends.\n")
   }
 
   page
 }
 
-fn doubles_back(report: Report) -> Bool {
-  report.advice().any(advice => advice.way is :double_back(_))
+fn has_advice(poster: Poster, is_wanted: fn(Advice) -> Bool) -> Bool {
+  poster.sections.any(section => section.entries.any(entry => entry.report.advice().any(is_wanted)))
 }
 
 fn section_text(section: Section, station: Station, network: Network) -> Text {
@@ -83,10 +86,10 @@ fn last_call_warning(onward: [Station], station: Station, network: Network) -> L
   ["Check before you board, as each train stops here more than once. The last time, it {rest}."]
 }
 
-// Destinations that are reached in the same way share a sentence.
+// Destinations with the same words share a sentence, even if those describe different walks.
 fn departures(missed: [Advice], route: Route, network: Network) -> List<Text> {
-  missed.group_by(advice => advice.way).map((way, group) => {
-    "For {names(group.map(advice => advice.to), network)}: {directions(way, route, network)}."
+  missed.group_by(advice => directions(advice.way, route, network)).map((words, group) => {
+    "For {names(group.map(advice => advice.to), network)}: {words}."
   })
 }
 
@@ -98,9 +101,28 @@ fn directions(way: Way, route: Route, network: Network) -> Text {
     :double_back(:ride_past(turn)) => "ride {ahead} to {network.name(turn)}, then take {back}"
     :double_back(:go_back(turn)) => "ride {back} to {network.name(turn)}, then take {ahead}"
     :double_back(:go_back_and_past(first, second)) => "ride {back} to {network.name(first)}, ride {ahead} to {network.name(second)}, then take {back}"
+    :steps(steps) => steps_in_words(steps, network)
     :roundabout => "ask staff, as there is only a roundabout way"
     :impossible => "doubling back will NOT work"
     :unconfirmed => "ask staff, as {back} is not confirmed"
+  }
+}
+
+fn steps_in_words(steps: [Step], network: Network) -> Text {
+  last = steps.last() else panic("advice is for a journey between two different stations")
+  var words = ""
+  for step in steps[..steps.size - 1] {
+    words.add("{means_in_words(step.by, "ride", network)} to {network.name(step.to)}, ")
+  }
+
+  if steps.size > 1 { words.add("then ") }
+  words + means_in_words(last.by, "take", network)
+}
+
+fn means_in_words(means: Means, train_verb: Str, network: Network) -> Text {
+  match means {
+    :train(route) => "{train_verb} {network.routes[route].title()}"
+    :foot(minutes) => "walk {minutes} min"
   }
 }
 

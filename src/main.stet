@@ -5,6 +5,7 @@ import cli
 import io
 import ./clash
 import ./compare
+import ./district
 import ./layout
 import ./network { Network, Station }
 import ./notice { Notice }
@@ -130,7 +131,13 @@ fn print_posters(network: Network, notices_file: cli.File, choice: Choice) -> u8
   }
 
   timelines = network.routes.map(route => timeline.of(route, notices))
-  for station in stations { print(layout.text(poster.of(station, timelines), network)) }
+  districts = district.all_around(stations, network, notices)
+  for station in stations {
+    around = districts.first_where(found => found.stations.has(station))
+      else panic("each station has a district")
+    print(layout.text(poster.of(station, timelines, around), network))
+  }
+
   if clashes.is_empty() { all_is_well } else { needs_attention }
 }
 

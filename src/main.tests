@@ -104,7 +104,11 @@ test "posters reports a clash, and promises nothing of the trains that it affect
     expect run.stdout.contains(
       "Sat 9 Jan 2027 12:00 until Sat 9 Jan 2027 18:00\n    Service is NOT CONFIRMED."
     )
-    expect run.stdout.contains("For Museum: ask staff, as Red northbound is not confirmed.")
+    expect run.stdout.contains("For Museum: walk 12 min.")
+
+    write_file("network", example_network.replace("walk ", "# walk ").replace("line Green", "#"))
+    expect run_command("posters network notices --station LIB").stdout
+      .contains("For Museum: ask staff, as Red northbound is not confirmed.")
   })
 }
 
@@ -144,10 +148,16 @@ test "a file whose lines end with CR alone gives the same poster" with scenarios
 }
 
 // Blue and Pink cross at X, so diverted Red trains can come to it from either end of their line.
+// Their own trains stop only at X, so they give riders no other way.
 fn poster_at_crossing(station: Str, notices: [Str]) -> Text {
   stations = "ABCDEX".chars.map(letter => "station {letter} {letter}\n").join("")
   write_file("network", "{stations}line Red N A B C D E\nline Blue N A X B\nline Pink N D X E")
-  write_file("notices", notices.join("\n").replace("*", weekend))
+  closures = [
+    "Blue/N A", "Blue/N B", "Blue/S A", "Blue/S B", "Pink/N D", "Pink/N E", "Pink/S D", "Pink/S E",
+  ]
+    .map(stop => "{stop} * SKIP\n")
+    .join("")
+  write_file("notices", (closures + notices.join("\n")).replace("*", weekend))
   run_command("posters network notices --station {station}").stdout.replace("\n      ", " ")
 }
 

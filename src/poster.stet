@@ -1,8 +1,11 @@
 // Gathers a station's reports into a poster, with a section for each route.
+import ./district { District, Spell }
 import ./network { Route, Station }
 import ./notice { Notice }
+import ./other_ways { Outlook }
 import ./report { Report, tells }
 import ./rules { in_force_at }
+import ./search { Search }
 import ./timeline { Period, Timeline }
 import ./window { Window }
 
@@ -41,8 +44,57 @@ spec fn are_in_order(entries: [Entry]) -> Bool {
   }
 }
 
-// Covers the routes that serve the station, and any that are diverted to it.
-pub fn of(station: Station, timelines: [Timeline]) -> Poster {
+// The district is the one that the station is in.
+pub fn of(station: Station, timelines: [Timeline], district: District) -> Poster {
+  sections = by_own_lines(station, timelines).sections
+  searches = district.spells.map(spell => {
+    if sections.any(section => has_advice_in(spell, section)) {
+      Search.new(spell.chart, station)
+    } else {
+      none
+    }
+  })
+
+  Poster {
+    station,
+    sections: sections.map(section => with_ways(section, district.spells, searches)),
+  }
+}
+
+fn has_advice_in(spell: Spell, section: Section) -> Bool {
+  section.entries.any(
+    entry => entry.window.overlap(spell.window) is not none and not entry.report.advice().is_empty()
+  )
+}
+
+// Any line's notice may change a way, so entries are cut where spells end, and then joined again.
+fn with_ways(section: Section, spells: [Spell], searches: [Search?]) -> Section {
+  var entries = List<Entry>()
+  for entry in section.entries {
+    for at, spell in spells {
+      window = entry.window.overlap(spell.window) else continue
+      outlook = Outlook { chart: spell.chart, from_here: searches[at] }
+      add_entry(edit entries, Entry { window, report: other_ways.add(entry.report, outlook) })
+    }
+  }
+
+  Section { route: section.route, entries }
+}
+
+// Neighboring periods that look the same from this station make one entry.
+fn add_entry(edit entries: List<Entry>, take entry: Entry) {
+  if edit entries.last() is some(last)
+      and last.window.end == entry.window.start
+      and last.report == entry.report {
+    last.window = Window { start: last.window.start, end: entry.window.end }
+  } else {
+    entries.push(entry)
+  }
+}
+
+// Covers the routes that serve the station, and any that are diverted to it. Advice keeps to a
+// line.
+fn by_own_lines(station: Station, timelines: [Timeline]) -> Poster {
   claim result.station == station
   claim every notices: List<Notice> {
     if every timeline in timelines { timeline.is_in_order() and timeline.follows(notices) } {
@@ -80,7 +132,6 @@ spec fn is_shown(period: Period, entries: [Entry], station: Station, route: Rout
   }
 }
 
-// Neighboring periods that look the same from this station make one entry.
 fn entries_for(station: Station, timeline: Timeline) -> List<Entry> {
   claim every entry in result { is_backed(entry, station, timeline) }
   claim every period in timeline.periods { is_shown(period, result, station, timeline.route) }
@@ -104,13 +155,7 @@ fn entries_for(station: Station, timeline: Timeline) -> List<Entry> {
     }
 
     found = report.of(station, timeline.route, period) else continue
-    if edit entries.last() is some(last)
-        and last.window.end == period.window.start
-        and last.report == found {
-      last.window = Window { start: last.window.start, end: period.window.end }
-    } else {
-      entries.push(Entry { window: period.window, report: found })
-    }
+    add_entry(edit entries, Entry { window: period.window, report: found })
   }
 
   prove every notices: List<Notice> {

@@ -1,9 +1,14 @@
+import ./district
 import ./notice { Notice }
 import ./samples { on_saturday, saturday, town }
 import ./timeline
 
 fn poster_at(station: Station, notices: [Notice]) -> Poster {
-  of(station, town().routes.map(route => timeline.of(route, notices)))
+  of(
+    station,
+    town().routes.map(route => timeline.of(route, notices)),
+    district.around(station, town(), notices),
+  )
 }
 
 test "a poster has the station's own routes, and those that are diverted to it" {

@@ -6,10 +6,12 @@ import ./network { Route, Station }
 import ./rules { Scene }
 import ./service { Service }
 import ./timeline { Period }
+import ./transit { Step }
 
 pub type Way =
   | double_back(Plan)
-  | roundabout  // No Plan works, but some other journey does, where two diversions cross.
+  | steps(List<Step>)  // Doubling back can't be offered, and this is the best way by any means.
+  | roundabout         // No Plan works, but some other journey does, where two diversions cross.
   | impossible
   | unconfirmed  // It depends on the other direction, whose notices contradict each other.
 
@@ -34,10 +36,11 @@ pub fn Report.advice(self) -> List<Advice> {
 // Every train in a plan stops where the rider boards and leaves it, no other plan is better, and
 // riders are only told that it's impossible if no journey on the line would get them there.
 spec fn is_right(advice: Advice, ahead: [Station], other_direction: List<Station>?) -> Bool {
-  back = other_direction else return advice.way is :unconfirmed
+  back = other_direction else return advice.way is :unconfirmed | :steps(_)
   match advice.way {
     :double_back(plan) => works(plan, ahead, back, advice.from, advice.to)
       and is_best(plan, ahead, back, advice.from, advice.to)
+    :steps(_) => every plan: Plan { not works(plan, ahead, back, advice.from, advice.to) }
     :roundabout | :impossible => (every plan: Plan {
       not works(plan, ahead, back, advice.from, advice.to)
     }) and (advice.way is :roundabout) == connects(ahead, back, advice.from, advice.to)

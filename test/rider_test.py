@@ -1,10 +1,12 @@
 #!/usr/bin/env python3
 """Reads the built program's posters as a rider would, and tries every journey on model trains.
 
-The notices are random, and come from the Python writer. The model follows README.md's rules, and
-knows each single notice only through the Python reader.
+The walks and notices are random, and the notices come from the Python writer. The model follows
+README.md's rules, and knows each single notice only through the Python reader.
 """
 
+import functools
+import heapq
 import itertools
 import os
 import random
@@ -31,6 +33,8 @@ STATIONS = sorted({station for line in LINES.values() for station in line.statio
 WORDS = {"N": "northbound", "S": "southbound", "E": "eastbound", "W": "westbound"}
 HOURS = [datetime(2027, 1, 9, 21) + timedelta(hours=hour) for hour in range(7)]
 PERIOD = r"(\w+ \d+ \w+ \d+ \d\d:\d\d) until (\w+ \d+ \w+ \d+ \d\d:\d\d)"
+WAY_REMINDER = "Finish your journey before the period ends."
+DOUBLING_REMINDER = "If you double back, finish your journey before the period ends."
 
 
 def title(line, heading):
@@ -61,13 +65,38 @@ def random_notice(rng):
             pass
 
 
+def random_walks(rng):
+    pairs = rng.sample(list(itertools.combinations(STATIONS, 2)), rng.choice([0, 0, 3, 8]))
+    return tuple((*rng.sample(pair, 2), rng.choice([2, 2, 4, 7, 9, 14])) for pair in pairs)
+
+
+def all_weekend(codes):
+    window = f"{HOURS[0]:%Y%m%dT%H%M}-{HOURS[-1]:%Y%m%dT%H%M}"
+    codes = [code.replace("*", window) for code in codes]
+    return [(shorthand.read(code, LINES), code) for code in codes]
+
+
 def crossing_notices(rng):
     """Returns diversions that take Red trains through X, which chance alone seldom overlaps."""
     codes = ["Red/N B-E * VIA/Blue", "Red/N F-H * VIA/Pink", "Red/S H-F * VIA/Pink"]
     codes += ["Red/S E-B * VIA/Blue", "Blue/W X * SKIP", "Pink/N X * SKIP"]
-    window = f"{HOURS[0]:%Y%m%dT%H%M}-{HOURS[-1]:%Y%m%dT%H%M}"
-    chosen = [code.replace("*", window) for code in rng.sample(codes, 3)]
-    return [(shorthand.read(code, LINES), code) for code in chosen]
+    return all_weekend(rng.sample(codes, 3))
+
+
+def roundabout_notices():
+    """Leaves only a roundabout journey from E to F, where there's nearly always some other way."""
+    codes = ["Red/S H-F * VIA/Pink", "Red/S E-B * VIA/Blue", "Red/N A-H * SKIP"]
+    codes += [f"Pink/{heading} {stop} * SKIP" for heading in "NS" for stop in "FVH"]
+    return all_weekend(codes)
+
+
+def weekends():
+    """Yields the notices and the walks of each."""
+    for seed in range(300):
+        rng = random.Random(seed)
+        notices = [random_notice(rng) for _ in range(rng.randint(1, 12))]
+        yield notices + (crossing_notices(rng) if seed >= 200 else []), random_walks(rng)
+    yield roundabout_notices(), ()
 
 
 # The model.
@@ -134,6 +163,45 @@ def onward(stops, station):
     return stops[stops.index(station) + 1 :] if station in stops else []
 
 
+class City:
+    """Every route's stops at one moment, and the walks."""
+
+    def __init__(self, trains, walks):
+        self.trains, self.walks = trains, walks
+
+    def steps_from(self, station):
+        """Yields each step's minutes, its rank in a tie, its train or its walk's minutes, and its end."""
+        for rank, route in enumerate(USUAL):
+            if station in (stops := self.trains[route] or []):
+                last_call = max(at for at, stop in enumerate(stops) if stop == station)
+                for count, stop in enumerate(stops[last_call + 1 :], 1):
+                    yield 5 + 2 * count, (0, rank, count), route, stop
+        for rank, (a, b, minutes) in enumerate(self.walks):
+            if station in (a, b):
+                yield minutes, (1, rank, 0), minutes, b if station == a else a
+
+    @functools.cache
+    def best_ways(self, start):
+        """Returns the minutes and the steps of the best way to each station that has one."""
+        queue, done, best = [(0, 0, 0, [], [], start)], set(), {}
+        while queue:
+            minutes, trains, walks, ranks, steps, station = heapq.heappop(queue)
+            if trains <= 3 and walks <= 2 and (station, trains, walks) not in done:
+                done.add((station, trains, walks))
+                best.setdefault(station, (minutes, steps))
+                for more, rank, means, end in self.steps_from(station):
+                    counts = (trains, walks + 1) if rank[0] else (trains + 1, walks)
+                    heapq.heappush(queue, (minutes + more, *counts, [*ranks, rank], [*steps, (means, end)], end))
+        return best
+
+
+def in_words(steps):
+    *earlier, (last, _) = steps
+    words = [f"ride {by} to {end}" if by in USUAL else f"walk {by} min to {end}" for by, end in earlier]
+    ending = f"take {last}" if last in USUAL else f"walk {last} min"
+    return ", ".join([*words, f"then {ending}" if earlier else ending])
+
+
 # The rider.
 
 
@@ -143,7 +211,7 @@ def read_time(text):
 
 def read_posters(text):
     """Returns the sentences for each station, route and hour that the posters give a period."""
-    sentences = {}
+    sentences, entries = {}, []
     for row in text.replace("\n      ", " ").splitlines():
         if row.startswith("Service at "):
             station = row.removeprefix("Service at ")
@@ -151,11 +219,14 @@ def read_posters(text):
             route = row
         elif period := re.fullmatch(f"  {PERIOD}", row):
             entry = []
+            entries.append((station, route, period[1], period[2], entry))
             for hour in HOURS:
                 if read_time(period[1]) <= hour < read_time(period[2]):
                     assert sentences.setdefault((station, route, hour), entry) is entry, "overlap"
         elif row.startswith("    "):
             entry.append(row.strip())
+    for a, b in itertools.pairwise(entries):
+        assert (*a[:2], a[3], a[4]) != (*b[:3], b[4]), f"{a} isn't joined to the next period"
     return sentences
 
 
@@ -192,20 +263,28 @@ def diversions_cross(route, trains):
     return [stop for stop in ahead if stop in back] != [stop for stop in back[::-1] if stop in ahead]
 
 
-def follow(directions, start, end, route, trains):
+def follow(directions, start, end, route, city):
+    """Returns the reminder that the directions call for, if any."""
+    trains = city.trains
+    best = None if trains[REVERSE[route]] is None else best_journey(start, end, route, trains)
+    if best is None and end in city.best_ways(start):
+        _, steps = city.best_ways(start)[end]
+        assert directions == in_words(steps), f"{start} to {end}: {directions!r} isn't {steps}"
+        seen[f"way of {len(steps)} steps"] += 1
+        return WAY_REMINDER
+
     if trains[REVERSE[route]] is None:
         assert directions == f"ask staff, as {REVERSE[route]} is not confirmed"
         seen["unconfirmed return"] += 1
-        return
+        return None
 
-    best = best_journey(start, end, route, trains)
     problem = f"{start} to {end}: the poster says {directions!r}, but the best is {best}"
     if end not in reachable(start, trains[route], trains[REVERSE[route]]):
         assert directions == "doubling back will NOT work", problem
         seen["impossible"] += 1
     elif best is None:
         assert directions == "ask staff, as there is only a roundabout way", problem
-        # Only a crossing allows a journey that posters don't spell out (NOTES.md, question 7).
+        # Only a crossing allows a journey that posters don't spell out.
         assert diversions_cross(route, trains), f"{start} to {end} needs directions"
         seen["roundabout"] += 1
     else:
@@ -216,19 +295,22 @@ def follow(directions, start, end, route, trains):
             start = leave or end
         assert start == end
         seen[f"{len(legs)} trains"] += 1
+        return DOUBLING_REMINDER
+    return None
 
 
-def check_entry(sentences, station, route, trains):
-    usual, stops = USUAL[route], trains[route]
+def check_entry(sentences, station, route, city):
+    """Returns the reminders that the entry's advice calls for."""
+    usual, stops = USUAL[route], city.trains[route]
     if stops is None:
         unconfirmed = ["Service is NOT CONFIRMED. Ask staff before you travel."]
         assert sentences == unconfirmed or (sentences is None and station not in usual)
         seen["unconfirmed"] += 1
-        return
+        return set()
     if sentences is None:
         assert (station in stops) == (station in usual)
         assert onward(stops, station) == onward(usual, station)
-        return
+        return set()
 
     reached = onward(stops, station)
     if station not in stops:
@@ -249,22 +331,23 @@ def check_entry(sentences, station, route, trains):
         assert advice[:1] == [f"{warning} The last time, it {rest}."], f"no warning at {station}"
         advice = advice[1:]
 
-    has_arrival = False
+    has_arrival, reminders = False, set()
     for sentence in advice:
         if arrival := re.fullmatch(r"To get here from (\w): (.*)\.", sentence):
-            follow(arrival[2], arrival[1], station, route, trains)
+            reminders.add(follow(arrival[2], arrival[1], station, route, city))
             has_arrival = True
         else:
             destinations, directions = re.fullmatch(r"For (.*): (.*)\.", sentence).groups()
             for destination in destinations.split(", "):
-                follow(directions, station, destination, route, trains)
+                reminders.add(follow(directions, station, destination, route, city))
                 reached.append(destination)
     assert set(onward(usual, station)) <= set(reached), "a destination was left out"
     assert has_arrival == (station not in stops and any(station in onward(usual, s) for s in stops))
+    return reminders
 
 
-def check_other_times(text):
-    """Checks each poster's routes, what it says outside its periods, and its warning."""
+def check_other_times(text, reminders):
+    """Checks each poster's routes, what it says outside its periods, and its reminder."""
     posters = text.replace("\n    ", " ").split("\nService at ")[1:]
     assert [poster[0] for poster in posters] == STATIONS
     for poster in posters:
@@ -280,7 +363,8 @@ def check_other_times(text):
             usual = "stop here and go on" if onward(USUAL[route], station) else "end here"
             when = "At other times" if periods else "No changes"
             assert last_row == f"  {when}: trains {usual} as usual."
-        assert ("If you double back, finish" in poster) == bool(re.search(r"\btake\b", poster))
+        due = [words for words in [WAY_REMINDER, DOUBLING_REMINDER] if words in reminders[station]]
+        assert re.findall(r".*inish your journey.*", poster) == due[:1]
 
 
 def check_clashes(report, notices):
@@ -294,39 +378,40 @@ def check_clashes(report, notices):
     return bool(expected)
 
 
-def check_weekend(notices):
+def check_weekend(notices, walks):
     command = [os.environ["PROGRAM"], "posters", "network", "notices"]
     run = subprocess.run(command, capture_output=True, text=True)
     assert run.returncode == (1 if check_clashes(run.stderr, notices) else 0), run.stderr
 
-    check_other_times(run.stdout)
     posters = read_posters(run.stdout)
+    reminders = {station: set() for station in STATIONS}
     for hour in HOURS:
         in_force = [notice for notice in notices if notice.start <= hour < notice.end]
         trains = {route: model_stops(route, in_force) for route in USUAL}
         seen["calls twice"] += any(stops and len(set(stops)) < len(stops) for stops in trains.values())
+        city = City(trains, walks)
         for station, route in itertools.product(STATIONS, USUAL):
-            check_entry(posters.get((station, route, hour)), station, route, trains)
+            reminders[station] |= check_entry(posters.get((station, route, hour)), station, route, city)
+    check_other_times(run.stdout, reminders)
 
 
 def main():
     records = [f"station {station} {station}" for station in STATIONS]
     records += [f"line {name} {line.heading} {' '.join(line.stations)}" for name, line in LINES.items()]
-    Path("network").write_text("\n".join(records))
 
-    for seed in range(300):
-        rng = random.Random(seed)
-        weekend = [random_notice(rng) for _ in range(rng.randint(1, 12))]
-        notices, codes = zip(*weekend, *(crossing_notices(rng) if seed >= 200 else []))
+    for weekend, walks in weekends():
+        notices, codes = zip(*weekend)
         Path("notices").write_text("\n".join(codes))
+        walk_records = [f"walk {a} {b} {minutes}" for a, b, minutes in walks]
+        Path("network").write_text("\n".join(records + walk_records))
         try:
-            check_weekend(notices)
+            check_weekend(notices, walks)
         except AssertionError as error:
-            error.add_note("\n".join(["The notices were:", *codes]))
+            error.add_note("\n".join(["The walks and notices were:", *walk_records, *codes]))
             raise
 
     print(dict(seen))
-    assert len(+seen) == 9, "the weekends no longer exercise every kind of case"
+    assert len(+seen) == 14, "the weekends no longer exercise every kind of case"
 
 
 main()
