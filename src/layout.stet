@@ -16,7 +16,7 @@ pub fn text(poster: Poster, network: Network) -> Text {
   }
 
   if poster.sections.is_empty() { page.add("\nNo line serves this station.\n") }
-  if has_advice(poster, advice => advice.way is :steps(_)) {
+  if has_advice(poster, advice => advice.way is :steps(_) or advice.quicker is not none) {
     page.add("\nFinish your journey before the period ends.\n")
   } else if has_advice(poster, advice => advice.way is :double_back(_)) {
     page.add("\nIf you double back, finish your journey before the period ends.\n")
@@ -65,9 +65,11 @@ fn sentences(report: Report, station: Station, route: Route, network: Network) -
     :passes(arrival, missed) => {
       var lines: List<Text> = ["Trains do NOT stop here."]
       if arrival is some(advice) {
-        lines.push(
-          "To get here from {network.name(advice.from)}: {directions(advice.way, route, network)}."
-        )
+        from = network.name(advice.from)
+        lines.push("To get here from {from}: {directions(advice.way, route, network)}.")
+        if advice.quicker is some(steps) {
+          lines.push("Or from {from}: {steps_in_words(steps, network)}.")
+        }
       }
 
       lines + departures(missed, route, network)
@@ -86,10 +88,16 @@ fn last_call_warning(onward: [Station], station: Station, network: Network) -> L
   ["Check before you board, as each train stops here more than once. The last time, it {rest}."]
 }
 
-// Destinations with the same words share a sentence, even if those describe different walks.
 fn departures(missed: [Advice], route: Route, network: Network) -> List<Text> {
-  missed.group_by(advice => directions(advice.way, route, network)).map((words, group) => {
-    "For {names(group.map(advice => advice.to), network)}: {words}."
+  first = missed.map(advice => (advice.to, directions(advice.way, route, network)))
+  quicker = missed.filter_map(advice => (advice.to, steps_in_words(try advice.quicker, network)))
+  by_destination("For", first, network) + by_destination("Or for", quicker, network)
+}
+
+// Destinations with the same words share a sentence, even if those describe different walks.
+fn by_destination(opening: Str, journeys: [(Station, Text)], network: Network) -> List<Text> {
+  journeys.group_by(((_, words)) => words).map((words, group) => {
+    "{opening} {names(group.map(((to, _)) => to), network)}: {words}."
   })
 }
 

@@ -44,7 +44,7 @@ spec fn are_in_order(entries: [Entry]) -> Bool {
   }
 }
 
-// The district is the one that the station is in.
+// The timelines are in the order of the network's routes, and the station is in the district.
 pub fn of(station: Station, timelines: [Timeline], district: District) -> Poster {
   sections = by_own_lines(station, timelines).sections
   searches = district.spells.map(spell => {
@@ -57,7 +57,7 @@ pub fn of(station: Station, timelines: [Timeline], district: District) -> Poster
 
   Poster {
     station,
-    sections: sections.map(section => with_ways(section, district.spells, searches)),
+    sections: sections.map(section => with_ways(section, timelines, district.spells, searches)),
   }
 }
 
@@ -68,17 +68,35 @@ fn has_advice_in(spell: Spell, section: Section) -> Bool {
 }
 
 // Any line's notice may change a way, so entries are cut where spells end, and then joined again.
-fn with_ways(section: Section, spells: [Spell], searches: [Search?]) -> Section {
+fn with_ways(
+  section: Section,
+  timelines: [Timeline],
+  spells: [Spell],
+  searches: [Search?],
+) -> Section {
+  ahead = position_of(section.route, timelines)
+  back = position_of(section.route.reversed(), timelines)
   var entries = List<Entry>()
   for entry in section.entries {
     for at, spell in spells {
       window = entry.window.overlap(spell.window) else continue
-      outlook = Outlook { chart: spell.chart, from_here: searches[at] }
+      trains = spell.chart.transit.trains
+      outlook = Outlook {
+        ahead: trains[ahead],
+        back: trains[back],
+        chart: spell.chart,
+        from_here: searches[at],
+      }
+
       add_entry(edit entries, Entry { window, report: other_ways.add(entry.report, outlook) })
     }
   }
 
   Section { route: section.route, entries }
+}
+
+fn position_of(route: Route, timelines: [Timeline]) -> Size {
+  timelines.find_where(timeline => timeline.route == route) else panic("every route has a timeline")
 }
 
 // Neighboring periods that look the same from this station make one entry.

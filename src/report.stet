@@ -16,7 +16,8 @@ pub type Way =
   | unconfirmed  // It depends on the other direction, whose notices contradict each other.
 
 // How to make a journey that the route's trains no longer make by themselves.
-pub data Advice { from: Station, to: Station, way: Way }
+// `quicker` is the best way by any means, if doubling back works but takes longer.
+pub data Advice { from: Station, to: Station, way: Way, quicker: List<Step>? = none }
 
 // `missed` covers the route's later stations that can't be reached by just boarding here.
 // `arrival` is for riders who are coming here, from the last stop before this station.

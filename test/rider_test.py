@@ -8,6 +8,7 @@ README.md's rules, and knows each single notice only through the Python reader.
 import functools
 import heapq
 import itertools
+import math
 import os
 import random
 import re
@@ -180,6 +181,14 @@ class City:
             if station in (a, b):
                 yield minutes, (1, rank, 0), minutes, b if station == a else a
 
+    def minutes(self, start, legs):
+        """Times a journey by train, which is slower than any way if it needs an earlier call."""
+        total = 0
+        for leg in legs:
+            times = [minutes for minutes, _, *step in self.steps_from(start) if tuple(step) == leg]
+            total, start = total + min(times, default=math.inf), leg[1]
+        return total
+
     @functools.cache
     def best_ways(self, start):
         """Returns the minutes and the steps of the best way to each station that has one."""
@@ -299,6 +308,26 @@ def follow(directions, start, end, route, city):
     return None
 
 
+def quicker_way(start, end, route, city):
+    """Returns the words for the best way, if it beats doubling back that works."""
+    if city.trains[REVERSE[route]] is None or end not in city.best_ways(start):
+        return None
+    legs = best_journey(start, end, route, city.trains)
+    minutes, steps = city.best_ways(start)[end]
+    if legs is None or city.minutes(start, legs) <= minutes:
+        return None
+    seen["quicker than an earlier call" if city.minutes(start, legs) == math.inf else "quicker"] += 1
+    return in_words(steps)
+
+
+def by_destination(opening, words_for, usual):
+    groups = {}
+    for destination in sorted(words_for, key=usual.index):
+        if words_for[destination]:
+            groups.setdefault(words_for[destination], []).append(destination)
+    return [f"{opening} {', '.join(group)}: {words}." for words, group in groups.items()]
+
+
 def check_entry(sentences, station, route, city):
     """Returns the reminders that the entry's advice calls for."""
     usual, stops = USUAL[route], city.trains[route]
@@ -331,16 +360,25 @@ def check_entry(sentences, station, route, city):
         assert advice[:1] == [f"{warning} The last time, it {rest}."], f"no warning at {station}"
         advice = advice[1:]
 
-    has_arrival, reminders = False, set()
+    has_arrival, reminders, expected, first, quicker = False, set(), [], {}, {}
     for sentence in advice:
         if arrival := re.fullmatch(r"To get here from (\w): (.*)\.", sentence):
             reminders.add(follow(arrival[2], arrival[1], station, route, city))
             has_arrival = True
-        else:
+            expected = [sentence]
+            if words := quicker_way(arrival[1], station, route, city):
+                expected.append(f"Or from {arrival[1]}: {words}.")
+        elif not sentence.startswith("Or "):
             destinations, directions = re.fullmatch(r"For (.*): (.*)\.", sentence).groups()
             for destination in destinations.split(", "):
                 reminders.add(follow(directions, station, destination, route, city))
                 reached.append(destination)
+                first[destination] = directions
+                quicker[destination] = quicker_way(station, destination, route, city)
+    expected += by_destination("For", first, usual) + by_destination("Or for", quicker, usual)
+    assert advice == expected, f"{station}, {route}: {advice} isn't {expected}"
+    if any(sentence.startswith("Or ") for sentence in advice):
+        reminders.add(WAY_REMINDER)
     assert set(onward(usual, station)) <= set(reached), "a destination was left out"
     assert has_arrival == (station not in stops and any(station in onward(usual, s) for s in stops))
     return reminders
@@ -411,7 +449,7 @@ def main():
             raise
 
     print(dict(seen))
-    assert len(+seen) == 14, "the weekends no longer exercise every kind of case"
+    assert len(+seen) == 16, "the weekends no longer exercise every kind of case"
 
 
 main()
