@@ -26,6 +26,11 @@ pub fn all_around(stations: [Station], network: Network, notices: [Notice]) -> L
   districts
 }
 
+pub fn find(station: Station, districts: [District]) -> read District {
+  districts.first_where(found => found.stations.has(station))
+    else panic("each station has a district")
+}
+
 pub fn around(station: Station, network: Network, notices: [Notice]) -> District {
   stations = connected_to(station, network)
   relevant = notices.filter(notice => is_inside(notice.route, stations))

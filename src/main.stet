@@ -3,6 +3,7 @@
 // Reads the files, runs a command, and chooses the exit code.
 import cli
 import io
+import parallel
 import ./clash
 import ./compare
 import ./district
@@ -40,6 +41,9 @@ const all_is_well: u8 = 0
 const needs_attention: u8 = 1
 const bad_input: u8 = 2
 const output_lost: u8 = 3
+
+// This is enough to keep the cores busy, without holding a whole city's posters in memory.
+const posters_at_once = 32
 
 type Failure { exit_code: u8, message: Text }
 
@@ -132,10 +136,12 @@ fn print_posters(network: Network, notices_file: cli.File, choice: Choice) -> u8
 
   timelines = network.routes.map(route => timeline.of(route, notices))
   districts = district.all_around(stations, network, notices)
-  for station in stations {
-    around = districts.first_where(found => found.stations.has(station))
-      else panic("each station has a district")
-    print(layout.text(poster.of(station, timelines, around), network))
+  for batch in stations.chunks(posters_at_once) {
+    pages = parallel.map(batch, station => {
+      layout.text(poster.of(station, timelines, district.find(station, districts)), network)
+    })
+
+    for page in pages { print(page) }
   }
 
   if clashes.is_empty() { all_is_well } else { needs_attention }
