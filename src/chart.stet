@@ -1,5 +1,5 @@
 // The trains and walks of one moment, with a number for each station, so that a search is quick.
-import ./network { Station, WalkMinutes }
+import ./network { Station, Walk, WalkMinutes }
 import ./transit { Transit }
 
 // A station's number.
@@ -21,6 +21,21 @@ pub type Chart {
   pub readonly trains: List<List<Call>>,
   pub readonly paths: List<Path>,
   pub readonly links: List<Links>,
+}
+  claim @trains.size == @transit.trains.size
+    and every train, calls in @trains { are_calls(calls, @transit.trains[train], @places) }
+
+  claim @paths.size == @transit.walks.size
+    and every index, path in @paths { is_path(path, @transit.walks[index], @places) }
+
+pub spec fn are_calls(calls: [Call], stops: [Station], places: Map<Station, Place>) -> Bool {
+  calls.size == stops.size and every at, call in calls {
+    places.get(stops[at]) == call.place and call.can_board == not stops[at + 1..].has(stops[at])
+  }
+}
+
+pub spec fn is_path(path: Path, walk: Walk, places: Map<Station, Place>) -> Bool {
+  places.get(walk.a) == path.a and places.get(walk.b) == path.b and path.minutes == walk.minutes
 }
 
 pub fn Chart.new(take transit: Transit) -> Chart {
@@ -50,6 +65,8 @@ fn place_of(station: Station, places: Map<Station, Place>) -> Place {
 }
 
 fn calls_of(stops: [Station], places: Map<Station, Place>) -> List<Call> {
+  claim are_calls(result, stops, places)
+
   List.filled_by(stops.size, at => {
     Call { place: place_of(stops[at], places), can_board: not stops[at + 1..].has(stops[at]) }
   })
