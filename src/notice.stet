@@ -1,5 +1,5 @@
 // One notice, as it's known once it has been checked against the network.
-import ./network { Route, Station }
+import ./network { Network, Route, Station }
 import ./records { Record }
 import ./window { Window }
 
@@ -26,6 +26,16 @@ pub data Notice {
       detour.host.line != route.line
         and every station in detour.stations { not route.stations.has(station) }
     }
+
+// The notice is for one of the network's routes, and a diversion follows another that it meets.
+pub spec fn Notice.fits(self, network: Network) -> Bool {
+  network.routes.has(@route)
+    and if @change is :via(detour) {
+      network.routes.has(detour.host)
+        and detour.host.stations.has(@route.stations[@first])
+        and every station in detour.stations { detour.host.stations.has(station) }
+    }
+}
 
 // Whether this notice takes away its trains' stop at this position on their route.
 pub fn Notice.removes(self, position: Int) -> Bool {

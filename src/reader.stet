@@ -18,6 +18,7 @@ spec fn joins(detour: Detour, from: Station, to: Station) -> Bool {
 
 pub fn read_notice(source: Record, network: Network) -> Notice {
   claim if succeeds { result.source == source and network.routes.has(result.route) }
+  claim if succeeds { result.fits(network) }
   claim if succeeds and result.change is :via(detour) {
     network.routes.has(detour.host)
       and joins(detour, result.route.stations[result.first], result.route.stations[result.last])

@@ -34,6 +34,14 @@ pub fn Report.advice(self) -> List<Advice> {
   }
 }
 
+pub spec fn gives(report: Report?, advice: Advice) -> Bool {
+  match report {
+    some(:stops(_, missed)) => missed.has(advice)
+    some(:passes(arrival, missed)) => arrival == advice or missed.has(advice)
+    else => false
+  }
+}
+
 // Every train in a plan stops where the rider boards and leaves it, no other plan is better, and
 // riders are only told that it's impossible if no journey on the line would get them there.
 spec fn is_right(advice: Advice, ahead: [Station], other_direction: List<Station>?) -> Bool {

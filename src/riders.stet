@@ -3,7 +3,7 @@
 import ./doubling_back { carries }
 import ./network { Route, Station }
 import ./notice { Notice }
-import ./report { Advice, Report, tells }
+import ./report { Advice, Report, gives, tells }
 import ./rules
 
 // The route's notices agree, and either leave its trains' stop here or divert them to stop here.
@@ -27,14 +27,6 @@ spec fn can_follow(advice: Advice, ahead: Route, back: Route, in_force: [Notice]
     :go_back_and_past(first, second) => can_ride(from, first, back, in_force)
       and can_ride(first, second, ahead, in_force)
       and can_ride(second, to, back, in_force)
-  }
-}
-
-spec fn gives(report: Report?, advice: Advice) -> Bool {
-  match report {
-    some(:stops(_, missed)) => missed.has(advice)
-    some(:passes(arrival, missed)) => arrival == advice or missed.has(advice)
-    else => false
   }
 }
 

@@ -172,7 +172,7 @@ fn bearing_on(line: Str, notices: [Notice]) -> List<Notice> {
 }
 
 // Each notice is in force for the whole of the window, or for none of it.
-spec fn is_steady(window: Window, notices: [Notice]) -> Bool {
+pub spec fn is_steady(window: Window, notices: [Notice]) -> Bool {
   every notice in notices {
     every moment: Moment {
       if window.has(moment) { notice.window.has(moment) == notice.window.has(window.start) }

@@ -1,5 +1,6 @@
 // What a way is and how long it takes, as README.md gives it. This is only for claims. Keep it
 // apart from the code in transit.stet and search.stet, which is proved against it.
+import ./doubling_back { Plan }
 import ./network { Network, Route, Station, Walk }
 import ./notice { Notice }
 import ./rules
@@ -75,6 +76,29 @@ pub spec fn way_minutes(steps: [Step], from: Station, to: Station, world: World)
   } else {
     none
   }
+}
+
+// Doubling back is timed as a way on the line's two directions would be.
+pub spec fn plan_minutes(
+  plan: Plan,
+  ahead: [Station],
+  back: [Station],
+  from: Station,
+  to: Station,
+) -> Int? {
+  match plan {
+    :take_back => ride_minutes(back, from, to)
+    :ride_past(turn) => plus(ride_minutes(ahead, from, turn), ride_minutes(back, turn, to))
+    :go_back(turn) => plus(ride_minutes(back, from, turn), ride_minutes(ahead, turn, to))
+    :go_back_and_past(first, second) => plus(
+      plus(ride_minutes(back, from, first), ride_minutes(ahead, first, second)),
+      ride_minutes(back, second, to),
+    )
+  }
+}
+
+spec fn plus(a: Int?, b: Int?) -> Int? {
+  if a is some(first) and b is some(second) { first + second } else { none }
 }
 
 // A time of none is slower than any other.
