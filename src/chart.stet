@@ -40,10 +40,15 @@ pub spec fn is_path(path: Path, walk: Walk, places: Map<Station, Place>) -> Bool
 
 pub fn Chart.new(take transit: Transit) -> Chart {
   places = number_stations(transit)
-  trains = transit.trains.map(stops => calls_of(stops, places))
-  paths = transit.walks.map(walk => {
-    Path { a: place_of(walk.a, places), b: place_of(walk.b, places), minutes: walk.minutes }
-  })
+  var trains = List<List<Call>>(), paths = List<Path>()
+  for stops in transit.trains { trains.push(calls_of(stops, places)) }
+  for walk in transit.walks {
+    paths.push(Path {
+      a: place_of(walk.a, places),
+      b: place_of(walk.b, places),
+      minutes: walk.minutes,
+    })
+  }
 
   links = links_of(places.size, trains, paths)
   Chart { transit, stations: places.keys(), places, trains, paths, links }

@@ -3,7 +3,6 @@
 // Reads the files, runs a command, and chooses the exit code.
 import cli
 import io
-import parallel
 import ./clash
 import ./compare
 import ./district
@@ -30,10 +29,13 @@ data Choice {
 Options is cli.Cli { command as "COMMAND" }
 Choice is cli.Cli { station as "--station CODE" }
 
-// No poster is put into words unless it's true to the notices that were read, for every route.
+// No poster is put into words unless it's true to the notices that were read, for every route, and
+// gives the best ways.
 claim before layout.text(shown, network) {
   read_network(_) returned network and any read_notices(_, used) returned notices {
-    used == network and shown.is_true(network.routes, notices)
+    used == network
+      and shown.is_true(network.routes, notices)
+      and shown.gives_best_ways(network, notices)
   }
 }
 
@@ -68,6 +70,8 @@ fn read_notices(file: cli.File, network: Network) -> List<Notice> {
   claim if succeeds {
     any records.split(_) returned sources { result.map(notice => notice.source) == sources }
   }
+
+  claim if succeeds { district.all_fit(result, network) }
 
   // Nothing changes a notice once it has been read.
   claim if succeeds {
@@ -137,11 +141,7 @@ fn print_posters(network: Network, notices_file: cli.File, choice: Choice) -> u8
   timelines = network.routes.map(route => timeline.of(route, notices))
   districts = district.all_around(stations, network, notices)
   for batch in stations.chunks(posters_at_once) {
-    pages = parallel.map(batch, station => {
-      layout.text(poster.of(station, timelines, district.find(station, districts)), network)
-    })
-
-    for page in pages { print(page) }
+    for shown in poster.of_each(batch, timelines, districts) { print(layout.text(shown, network)) }
   }
 
   if clashes.is_empty() { all_is_well } else { needs_attention }

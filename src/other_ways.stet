@@ -68,6 +68,7 @@ pub fn add(report: Report, outlook: Outlook) -> Report {
 }
 
 fn improve(advice: Advice, outlook: Outlook) -> Advice {
+  require advice.way is not :steps(_)
   proved require outlook.is_consistent()
   claim is_right(result, outlook.ahead, outlook.back, outlook.chart.transit.world())
   claim result.from == advice.from and result.to == advice.to

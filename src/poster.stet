@@ -1,12 +1,15 @@
 // Gathers a station's reports into a poster, with a section for each route.
-import ./district { District, Spell }
-import ./network { Route, Station }
+import parallel
+import ./district { District, Spell, all_fit, is_inside }
+import ./network { Network, Route, Station }
 import ./notice { Notice }
 import ./other_ways { Outlook }
-import ./report { Report, tells }
+import ./report { Advice, Report, gives, tells }
 import ./rules { in_force_at }
 import ./search { Search }
 import ./timeline { Period, Timeline }
+import ./transit { Step }
+import ./way_rules { sure_stops }
 import ./window { Window }
 
 pub data Entry { window: Window, report: Report }
@@ -44,10 +47,83 @@ spec fn are_in_order(entries: [Entry]) -> Bool {
   }
 }
 
+// At every moment, each piece of advice shows the quickest way over the whole network, if it
+// should.
+pub spec fn Poster.gives_best_ways(self, network: Network, notices: [Notice]) -> Bool {
+  every section in @sections {
+    have_best_ways(section.entries, section.route, network, notices)
+  }
+}
+
+spec fn have_best_ways(
+  entries: [Entry],
+  route: Route,
+  network: Network,
+  notices: [Notice],
+) -> Bool {
+  every entry in entries {
+    every moment: Moment {
+      if entry.window.has(moment) {
+        has_best_ways(entry.report, route, network, in_force_at(moment, notices))
+      }
+    }
+  }
+}
+
+spec fn has_best_ways(report: Report, route: Route, network: Network, in_force: [Notice]) -> Bool {
+  other_ways.are_right(
+    report,
+    sure_stops(route, in_force),
+    sure_stops(route.reversed(), in_force),
+    way_rules.world(network, in_force),
+  )
+}
+
+// The timelines and the district are those that the notices give.
+spec fn are_sources(
+  timelines: [Timeline],
+  around: District,
+  network: Network,
+  notices: [Notice],
+) -> Bool {
+  timelines.map(timeline => timeline.route) == network.routes
+    and (every timeline in timelines { timeline.is_in_order() and timeline.follows(notices) })
+    and all_fit(notices, network)
+    and around.follows(network, notices)
+}
+
+// Makes the posters side by side, on all cores.
+pub fn of_each(stations: [Station], timelines: [Timeline], districts: [District]) -> List<Poster> {
+  claim result.map(found => found.station) == stations
+  claim every network: Network {
+    every notices: List<Notice> {
+      if every around in districts { are_sources(timelines, around, network, notices) } {
+        every found in result {
+          found.is_true(network.routes, notices) and found.gives_best_ways(network, notices)
+        }
+      }
+    }
+  }
+
+  parallel.filled_by(
+    stations.size,
+    at => of(stations[at], timelines, district.find(stations[at], districts)),
+  )
+}
+
 // The timelines are in the order of the network's routes, and the station is in the district.
-pub fn of(station: Station, timelines: [Timeline], district: District) -> Poster {
+pub fn of(station: Station, timelines: [Timeline], around: District) -> Poster {
+  claim result.station == station
+  claim every network: Network {
+    every notices: List<Notice> {
+      if around.stations.has(station) and are_sources(timelines, around, network, notices) {
+        result.is_true(network.routes, notices) and result.gives_best_ways(network, notices)
+      }
+    }
+  }
+
   sections = by_own_lines(station, timelines).sections
-  searches = district.spells.map(spell => {
+  searches = around.spells.map(spell => {
     if sections.any(section => has_advice_in(spell, section)) {
       Search.new(spell.chart, station)
     } else {
@@ -55,16 +131,61 @@ pub fn of(station: Station, timelines: [Timeline], district: District) -> Poster
     }
   })
 
-  Poster {
-    station,
-    sections: sections.map(section => with_ways(section, timelines, district.spells, searches)),
+  finished = sections.map(section => with_ways(section, timelines, around.spells, searches))
+  prove every network: Network {
+    every notices: List<Notice> {
+      every at, section in finished {
+        if around.stations.has(station) and are_sources(timelines, around, network, notices) {
+          are_true(section.entries, station, section.route, notices)
+            and have_best_ways(section.entries, section.route, network, notices)
+        }
+      }
+    }
+  } by {
+    follow_from_spells(section.entries, sections[at], station, timelines, around, network, notices)
   }
+
+  Poster { station, sections: finished }
 }
 
 fn has_advice_in(spell: Spell, section: Section) -> Bool {
   section.entries.any(
     entry => entry.window.overlap(spell.window) is not none and not entry.report.advice().is_empty()
   )
+}
+
+// At each of its moments, the entry is one of the draft's, with the ways of that moment's spell.
+spec fn is_made_from(entry: Entry, draft: Section, timelines: [Timeline], spells: [Spell]) -> Bool {
+  every moment: Moment {
+    if entry.window.has(moment) {
+      (any source in draft.entries {
+        source.window.has(moment) and other_ways.is_as_true(entry.report, source.report)
+      })
+        and any spell in spells {
+          spell.window.has(moment) and has_ways_of(spell, entry.report, draft.route, timelines)
+        }
+    }
+  }
+}
+
+spec fn has_ways_of(spell: Spell, report: Report, route: Route, timelines: [Timeline]) -> Bool {
+  world = spell.chart.transit.world()
+  ahead = timelines.find_where(timeline => timeline.route == route) else return false
+  back = timelines.find_where(timeline => timeline.route == route.reversed()) else return false
+  ahead < world.trains.size
+    and back < world.trains.size
+    and other_ways.are_right(report, world.trains[ahead], world.trains[back], world)
+}
+
+// The entries cover all the time that the source shares with the spells.
+spec fn is_kept(source: Entry, spells: [Spell], entries: [Entry]) -> Bool {
+  every spell in spells {
+    every moment: Moment {
+      if source.window.has(moment) and spell.window.has(moment) {
+        entries.any(entry => entry.window.has(moment))
+      }
+    }
+  }
 }
 
 // Any line's notice may change a way, so entries are cut where spells end, and then joined again.
@@ -74,11 +195,42 @@ fn with_ways(
   spells: [Spell],
   searches: [Search?],
 ) -> Section {
+  proved require searches.size == spells.size and every at, found in searches {
+    if found is some(search) { search.chart.transit == spells[at].chart.transit }
+  }
+
+  claim result.route == section.route
+  claim every entry in result.entries { is_made_from(entry, section, timelines, spells) }
+  claim every source in section.entries { is_kept(source, spells, result.entries) }
+  claim if are_in_order(section.entries) and district.are_in_order(spells) {
+    are_in_order(result.entries)
+  }
+
   ahead = position_of(section.route, timelines)
   back = position_of(section.route.reversed(), timelines)
   var entries = List<Entry>()
-  for entry in section.entries {
+  spec is_ordered = are_in_order(section.entries) and district.are_in_order(spells)
+  for index, entry in section.entries {
+    invariant every made in entries { is_made_from(made, section, timelines, spells) }
+    invariant every done in section.entries[..index] { is_kept(done, spells, entries) }
+    invariant if is_ordered {
+      are_in_order(entries) and every made in entries {
+        every later in section.entries[index..] { made.window.end <= later.window.start }
+      }
+    }
+
     for at, spell in spells {
+      invariant every made in entries { is_made_from(made, section, timelines, spells) }
+      invariant every done in section.entries[..index] { is_kept(done, spells, entries) }
+      invariant is_kept(entry, spells[..at], entries)
+      invariant if is_ordered {
+        are_in_order(entries) and every made in entries {
+          made.window.end <= entry.window.end
+            and (made.window.end <= entry.window.start
+              or every later in spells[at..] { made.window.end <= later.window.start })
+        }
+      }
+
       window = entry.window.overlap(spell.window) else continue
       trains = spell.chart.transit.trains
       outlook = Outlook {
@@ -208,5 +360,145 @@ proof fn follow_from_periods(
     }
   } by {
     rules.usual_without_notices(route.stations.size, route, in_force_at(moment, notices))
+  }
+}
+
+proof fn follow_from_spells(
+  entries: [Entry],
+  draft: Section,
+  station: Station,
+  timelines: [Timeline],
+  around: District,
+  network: Network,
+  notices: [Notice],
+) {
+  require notices.size <= 1 << 48
+  require around.stations.has(station), are_sources(timelines, around, network, notices)
+  require network.routes.has(draft.route),
+    are_true(draft.entries, station, draft.route, notices),
+    are_in_order(entries)
+  require every entry in entries { is_made_from(entry, draft, timelines, around.spells) }
+  require every source in draft.entries { is_kept(source, around.spells, entries) }
+
+  claim are_true(entries, station, draft.route, notices)
+  claim have_best_ways(entries, draft.route, network, notices)
+
+  spec route = draft.route
+  prove every source in draft.entries {
+    every moment: Moment {
+      if source.window.has(moment) {
+        is_inside(route, around.stations)
+          and any spell in around.spells { spell.window.has(moment) }
+      }
+    }
+  } by {
+    reports_come_from_notices(
+      source.report,
+      station,
+      route,
+      around.stations,
+      network,
+      in_force_at(moment, notices),
+    )
+  }
+
+  prove every entry in entries {
+    every moment: Moment {
+      if entry.window.has(moment) {
+        is_inside(route, around.stations)
+          and tells(
+            entry.report,
+            station,
+            route,
+            rules.scene(station, route, in_force_at(moment, notices)),
+          )
+      }
+    }
+  }
+
+  prove every entry in entries {
+    every spell in around.spells {
+      every moment: Moment {
+        if entry.window.has(moment)
+            and spell.window.has(moment)
+            and has_ways_of(spell, entry.report, route, timelines) {
+          has_best_ways(entry.report, route, network, in_force_at(moment, notices))
+        }
+      }
+    }
+  } by {
+    best_in_district_is_best(
+      entry.report,
+      station,
+      route,
+      spell,
+      timelines,
+      around.stations,
+      network,
+      in_force_at(moment, notices),
+    )
+  }
+}
+
+// There's only a report if the route comes to the station's district, and has a notice in force.
+proof fn reports_come_from_notices(
+  report: Report,
+  station: Station,
+  route: Route,
+  stations: Set<Station>,
+  network: Network,
+  in_force: [Notice],
+) {
+  require stations.has(station), district.is_closed(stations, network), all_fit(in_force, network)
+  require tells(report, station, route, rules.scene(station, route, in_force))
+
+  claim is_inside(route, stations) and any notice in in_force { notice.route == route }
+
+  district.hosts_are_alongside(stations, network, in_force)
+  if every notice in in_force { notice.route != route } {
+    rules.usual_without_notices(route.stations.size, route, in_force)
+  }
+}
+
+proof fn best_in_district_is_best(
+  report: Report,
+  station: Station,
+  route: Route,
+  spell: Spell,
+  timelines: [Timeline],
+  stations: Set<Station>,
+  network: Network,
+  in_force: [Notice],
+) {
+  spec part = spell.chart.transit.world()
+
+  require stations.has(station), district.is_closed(stations, network), all_fit(in_force, network)
+  require timelines.map(timeline => timeline.route) == network.routes, is_inside(route, stations)
+  require district.is_part(part, stations, network, in_force),
+    has_ways_of(spell, report, route, timelines)
+  require tells(report, station, route, rules.scene(station, route, in_force))
+
+  claim has_best_ways(report, route, network, in_force)
+
+  spec whole = way_rules.world(network, in_force)
+  prove is_inside(route.reversed(), stations)
+  prove other_ways.are_right(
+    report,
+    sure_stops(route, in_force),
+    sure_stops(route.reversed(), in_force),
+    part,
+  )
+  prove every advice: Advice {
+    if gives(report, advice) { stations.has(advice.from) }
+  }
+
+  prove every from: Station {
+    every steps: List<Step> {
+      if stations.has(from) {
+        way_rules.total_minutes(steps, from, part) == way_rules.total_minutes(steps, from, whole)
+      }
+    }
+  } by {
+    district.the_rest_makes_no_difference(steps, from, part, stations, network, in_force)
   }
 }
