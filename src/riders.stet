@@ -1,10 +1,14 @@
 // What must never happen to a rider, in terms of the notices alone. These hold for any report that
-// `tells` allows, which every poster's are, so they would catch a mistake in `tells` or rules.stet.
+// `tells` and `other_ways.is_right` allow, which every poster's are, so they would catch a mistake
+// in those, or in rules.stet or way_rules.stet.
 import ./doubling_back { carries }
-import ./network { Route, Station }
+import ./network { Network, Route, Station }
 import ./notice { Notice }
+import ./other_ways
 import ./report { Advice, Report, gives, tells }
 import ./rules
+import ./transit { Step }
+import ./way_rules { World, end_of, sure_stops }
 
 // The route's notices agree, and either leave its trains' stop here or divert them to stop here.
 spec fn is_open(station: Station, route: Route, in_force: [Notice]) -> Bool {
@@ -53,6 +57,65 @@ pub proof fn nobody_boards_or_leaves_where_trains_pass(
 
   only_open_stops(route.stations.size, route, in_force)
   only_open_stops(route.stations.size, route.reversed(), in_force)
+}
+
+// The step's train is confirmed, and stops at both ends even if it's boarded at its last call. Or
+// the step is one of the network's walks.
+spec fn can_take(step: Step, from: Station, network: Network, in_force: [Notice]) -> Bool {
+  match step.by {
+    :train(at) => network.routes.get(at) is some(route)
+      and can_ride(from, step.to, route, in_force)
+      and every call, stop in rules.stops(route, in_force) {
+        if stop == from { rules.stops(route, in_force)[call + 1..].has(step.to) }
+      }
+    :foot(minutes) => any walk in network.walks {
+      walk.minutes == minutes and walk.joins(from, step.to)
+    }
+  }
+}
+
+spec fn can_take_all(steps: [Step], from: Station, network: Network, in_force: [Notice]) -> Bool {
+  every at, step in steps {
+    can_take(step, if at == 0 { from } else { steps[at - 1].to }, network, in_force)
+  }
+}
+
+pub proof fn nobody_is_stranded_on_a_way(
+  advice: Advice,
+  steps: [Step],
+  ahead: [Station],
+  back: [Station],
+  network: Network,
+  in_force: [Notice],
+) {
+  require other_ways.is_right(advice, ahead, back, way_rules.world(network, in_force))
+  require (advice.way is :steps(shown) and shown == steps)
+    or (advice.quicker is some(added) and added == steps)
+
+  claim steps.last() is some(last) and last.to == advice.to
+  claim can_take_all(steps, advice.from, network, in_force)
+
+  timed_steps_can_be_taken(steps, advice.from, network, in_force)
+}
+
+proof fn timed_steps_can_be_taken(
+  steps: [Step],
+  from: Station,
+  network: Network,
+  in_force: [Notice],
+) {
+  require way_rules.total_minutes(steps, from, way_rules.world(network, in_force)) is not none
+
+  claim can_take_all(steps, from, network, in_force)
+
+  if steps.last() is some(last) {
+    timed_steps_can_be_taken(steps[..steps.size - 1], from, network, in_force)
+    if last.by is :train(at) and network.routes.get(at) is some(route) {
+      only_open_stops(route.stations.size, route, in_force)
+    }
+
+    prove can_take(last, end_of(steps[..steps.size - 1], from), network, in_force)
+  }
 }
 
 proof fn only_open_stops(end: Int, route: Route, in_force: [Notice]) {
