@@ -2,7 +2,8 @@
 
 Reads a transit authority's disruption notices, combines the skipped stops, shortened lines and
 diversions that overlap, and prints a poster for each station. A poster says which trains stop there,
-where they go next, and when riding past and doubling back will work.
+where they go next, when riding past and doubling back will work, and what other way there is, by
+other lines and on foot.
 
 It replaces the reader in python/shorthand.py, which writes and reads one notice at a time.
 
@@ -72,18 +73,42 @@ A train stops at one of its own stations unless a notice for its line and direct
 away. A diversion isn't run if it's beyond the end of a shortened line. Between the junctions,
 diverted trains pass any station that the borrowed line is skipping in the direction that they use.
 
+**Shortening a borrowed line doesn't shut its stations to diverted trains.** If such a station is
+really shut, write a `SKIP` for it on the borrowed line too, or posters will show those trains
+stopping there.
+
 Two notices for the same line and direction contradict each other if:
 
 - both shorten it, and they have no track in common
 - both divert it from the same track, unless they're the same diversion
 - one gives it a new first or last station, and the other skips or bypasses that station
 
+## Other ways
+
+A way has at most three trains and two walks, in any order. Its trains may be of any line and
+direction that's confirmed, as they really run at that moment. Where they call at a station more than
+once, boarding there counts only for the stops after their last call.
+
+A way takes its walks' minutes, plus 5 for each train, plus 2 for each stop after boarding. The best
+is the quickest. Ties go to fewer trains, then fewer walks, then the first step that differs: a train
+before a walk, the line or walk listed first, the line's listed direction, the shorter ride.
+
+If doubling back works, the poster says how, and adds the best way if that's strictly quicker, timed
+alike. Doubling back that needs an earlier call than the last is slower than any way.
+
+    For Market, University, Zoo: ride Red southbound to Harbor, then
+      take Red northbound.
+    Or for Market: walk 9 min.
+
+Otherwise it gives the best way. Only if there's none does it say that doubling back won't work, or
+to ask staff. A period ends whenever any line's notice changes what the poster says.
+
 ## What's proved, and what's only tested
 
 A claim in src/main.stet ties the proofs together: **no poster is put into words unless it's true to
-the notices that were read,** for every route and at every moment. The proofs start once a line of
-the file has been parsed, and stop before a poster or a clash is put into words. They cover runs that
-finish, and don't rule out a crash.
+the notices that were read, and gives the quickest ways,** for every route and at every moment. The
+proofs start once a line of the file has been parsed, and stop before a poster or a clash is put into
+words. They cover runs that finish, and don't rule out a crash.
 
 Proved, for all inputs:
 
@@ -99,11 +124,18 @@ Proved, for all inputs:
   be obeyed together: some track is left, trains stop at the new ends of the part that all
   shortenings allow, and no diversion is cut in two or displaced by another.
 - **Advice.** Unless the direction is unconfirmed, each later station of the line is either a stop
-  or has advice, which is to ask staff if the other direction is unconfirmed. A station that trains
-  pass says how to get there from the line's last stop before it, if there is one. Advice has the
-  fewest changes, each at the nearest station that will do, among journeys of up to three trains that
-  reverse at each change. If only some other journey on the line works, the advice is to ask staff.
-  Doubling back is only said not to work if no number of the line's trains would get the rider there.
+  or has advice. A station that trains pass says how to get there from the line's last stop before
+  it, if there is one.
+- **Doubling back.** If both directions are confirmed, and a journey of up to three trains that
+  reverse at each change works, the advice gives the one with the fewest changes, each at the nearest
+  station that will do. Doubling back is only said not to work if no number of the line's trains
+  would get the rider there. Riders are only told to ask staff if the other direction is unconfirmed,
+  or if just some other journey on the line works.
+- **Ways.** If there's a way, the advice is never a dead end, and no way is quicker than the quickest
+  shown. One is added to doubling back just when it's strictly quicker. src/way_rules.stet restates
+  ways and their times for the proofs. Each way that's found is checked on every call, against one
+  moment's trains: that it keeps to the limits, works step by step, and takes the time that the search
+  found. It's proved that a way which passes works for the whole of its period on the poster.
 - **Periods.** A poster's periods for a route are in order and don't overlap. What it says of one is
   true for all of it, and at any other time the trains stop here and go on as usual, or usually
   don't come here and still don't. No route that stops at the station is left off.
@@ -115,17 +147,24 @@ Proved, for all inputs:
 
 Only tested:
 
-- Splitting the files into records, and turning their text into stations, lines, stretches and
-  times. Agreement with the Python reader is tried on every stretch and change of a small network,
+- Splitting the files into records, and turning their text into stations, lines, walks, stretches
+  and times. Agreement with the Python reader is tried on every stretch and change of a small network,
   and on damaged notices. Nothing is proved about the Python code.
-- The words of posters and clashes, which include telling apart stations that share a name, and the
-  warning where a train calls more than once. Also that each poster is printed, that nothing is
-  printed twice, that main returns the exit code that was chosen, and that periods which look alike
-  are joined. test/rider_test.py reads the printed posters of 300 random weekends, and checks each
-  piece of advice against the best journey on an independent model.
+- Which of two equally quick ways is shown, and that the check on a way never fails. The search is
+  compared with a list of every way, on small random networks.
+- The words of posters and clashes, which include telling apart stations that share a name, the
+  warning where a train calls more than once, the order of sentences and the closing reminder. Also
+  that each poster is printed, that nothing is printed twice, that main returns the exit code that
+  was chosen, and that periods which look alike are joined. test/rider_test.py reads the printed
+  posters of 300 random weekends, and checks each piece of advice against the best journey and the
+  best way on an independent model.
 - That three trains that reverse at each change are enough, unless two diversions cross.
-- Size. Posters for 1,620 stations on 30 lines, with 1,000 notices, take 3 to 5 seconds.
+- Size. Posters for 500 stations, 25 crossing lines of 40 stations, 500 walks and a weekend's 300
+  notices on the hour take about 1.5 seconds on four cores, and 3 on one. Time grows with the number
+  of different moments at which connected lines' notices start or end, so with times to the minute
+  it's about 9 seconds on four. Posters for 1,620 stations on 30 lines that only meet in pairs, with
+  1,000 notices, take about 3 seconds on four.
 
 Checked as the program runs: a window ends after it starts, a route has no station twice, a notice's
-stretch fits its route, a diversion borrows another line and keeps clear of its own, and the Python
-reader gives one answer for each notice.
+stretch fits its route, a diversion borrows another line and keeps clear of its own, a way works as
+said above, and the Python reader gives one answer for each notice.
