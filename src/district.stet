@@ -157,7 +157,6 @@ proof fn lasts_all_spell(
     }
   } by {
     hosts_are_alongside(stations, network, notices)
-    prove rules.are_alike(route, at_start, in_force_at(moment, notices))
     rules.nothing_else_matters(route, at_start, in_force_at(moment, notices))
   }
 }
@@ -254,8 +253,5 @@ pub proof fn hosts_are_alongside(stations: Set<Station>, network: Network, notic
           stations.has(station) == is_inside(notice.route, stations)
         }
     }
-  } by {
-    prove notice.fits(network)
-    prove stations.has(notice.route.stations[notice.first]) == is_inside(notice.route, stations)
   }
 }

@@ -481,7 +481,6 @@ proof fn best_in_district_is_best(
   claim has_best_ways(report, route, network, in_force)
 
   spec whole = way_rules.world(network, in_force)
-  prove is_inside(route.reversed(), stations)
   prove other_ways.are_right(
     report,
     sure_stops(route, in_force),

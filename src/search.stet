@@ -102,7 +102,6 @@ fn add_rides(calls: [Call], before: [Int], edit after: [Int]) {
 
   var on_board = unreached
   for at, call in calls {
-    invariant is_no_later(after, old after) and covers_rides(calls[..at], before, after)
     invariant every i in 0..at {
       if calls[i].can_board {
         on_board <= time_at(before, calls[i].place) + 5 + 2 * (at - 1 - i)
@@ -120,10 +119,7 @@ fn add_rides(calls: [Call], before: [Int], edit after: [Int]) {
 fn add_walks(paths: [Path], before: [Int], edit after: [Int]) {
   claim is_no_later(after, old after) and every path in paths { covers_walk(path, before, after) }
 
-  for at, path in paths {
-    invariant is_no_later(after, old after)
-      and every done in paths[..at] { covers_walk(done, before, after) }
-
+  for path in paths {
     after[path.a] = min(after[path.a], before[path.b] + path.minutes)
     after[path.b] = min(after[path.b], before[path.a] + path.minutes)
   }

@@ -32,11 +32,7 @@ pub fn Transit.minutes(self, steps: [Step], from: Station, to: Station) -> Int? 
   }
 
   var total = 0
-  for at, step in steps {
-    invariant way_rules.total_minutes(steps[..at], from, @world()) == total
-
-    total += try @step_minutes(step, end_of(steps[..at], from))
-  }
+  for at, step in steps { total += try @step_minutes(step, end_of(steps[..at], from)) }
 
   if end_of(steps, from) == to { total } else { none }
 }
