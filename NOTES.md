@@ -2,10 +2,11 @@
 
 ## Open questions about the spec
 
-1. **Should a poster warn that its doubling back needs a train's earlier call?** Where two diversions
-   cross, a rider who changes there may board a train that has already been where they're going. We
-   assume not: the sentence stays as it is, any way that does without that call is added, and only
-   the crossing's own poster has a warning.
+1. **How should a long list be shortened when "all stations" wouldn't be true?** If trains pass Elm
+   both ways, then "For all stations from Castle to Junction: ride …" has riders leave a train at Elm,
+   against rule 1. Likewise "doubling back will NOT work" or "ask staff" could take in a station that
+   riders can get to, against rules 4 and 8. We keep those rules, and such a sentence names every
+   destination. Would "all stations from Castle to Junction except Elm" be better?
 
 ## Rules that must always hold
 
@@ -46,6 +47,8 @@ Advice:
 - Doubling back keeps to one line, on up to three trains that reverse at each change. It uses as few
   changes as it can, each at the nearest station that will do. Where two diversions cross, that can
   be no change at all, just the other direction's train.
+- Doubling back that needs a train's earlier call has no warning of its own. The crossing's poster has
+  one where the rider boards.
 - A way has at most three trains and two walks, in any order. Its trains are of any confirmed
   direction of any line, diversions included. Boarding where they call more than once counts only
   for the stops after their last call.
@@ -70,7 +73,13 @@ Posters:
 - "Or from" comes straight after "To get here from", and "Or for" after all of a period's "For"
   sentences. Destinations with the same words share a sentence, in line order, and sentences of each
   kind go in order of their first destination.
-- A period ends when any line's notice changes what it says. Neighbors that read the same are joined.
+- A "For" or "Or for" sentence with four or more destinations says "all stations from" its first "to"
+  its last. That means the line's own stations, and not those on a diversion.
+- If that would take in a station that isn't one of its destinations, the sentence is only shortened
+  if it gives a way that gets riders there too, for the whole period, and that station has its own
+  "For" sentence. Otherwise it names every destination.
+- A period ends when any line's notice changes what it says. Neighbors are joined if they read the
+  same with their destinations in full.
 - A poster that gives a way ends with "Finish your journey before the period ends." One that only
   doubles back has the reminder for doubling back.
 - Posters show stations by name. If two in the network share a name, whatever its case or spacing,
