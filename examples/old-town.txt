@@ -7,8 +7,8 @@ Red northbound
     Trains do NOT stop here.
     To get here from Harbor: ride Red northbound to Market, then take
       Red southbound.
-    For Market, Museum, Library, University, Zoo, Airport: ride Red
-      southbound to Harbor, then take Red northbound.
+    For all stations from Market to Airport: ride Red southbound to
+      Harbor, then take Red northbound.
     Or for Market: walk 9 min.
   Sat 9 Jan 2027 12:00 until Sat 9 Jan 2027 18:00
     Trains do NOT stop here.

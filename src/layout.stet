@@ -3,6 +3,7 @@ import unicode
 import unicode/wrapping
 import ./network { Network, Route, Station }
 import ./poster { Poster, Section }
+import ./ranges
 import ./report { Advice, Report, Way }
 import ./transit { Means, Step }
 
@@ -91,14 +92,24 @@ fn last_call_warning(onward: [Station], station: Station, network: Network) -> L
 fn departures(missed: [Advice], route: Route, network: Network) -> List<Text> {
   first = missed.map(advice => (advice.to, directions(advice.way, route, network)))
   quicker = missed.filter_map(advice => (advice.to, steps_in_words(try advice.quicker, network)))
-  by_destination("For", first, network) + by_destination("Or for", quicker, network)
+  by_destination("For", first, route, network) + by_destination("Or for", quicker, route, network)
 }
 
 // Destinations with the same words share a sentence, even if those describe different walks.
-fn by_destination(opening: Str, journeys: [(Station, Text)], network: Network) -> List<Text> {
+fn by_destination(
+  opening: Str,
+  journeys: [(Station, Text)],
+  route: Route,
+  network: Network,
+) -> List<Text> {
   journeys.group_by(((_, words)) => words).map((words, group) => {
-    "{opening} {names(group.map(((to, _)) => to), network)}: {words}."
+    "{opening} {destinations_in_words(group.map(((to, _)) => to), route, network)}: {words}."
   })
+}
+
+fn destinations_in_words(destinations: [Station], route: Route, network: Network) -> Text {
+  range = ranges.of(destinations, route) else return names(destinations, network)
+  "all stations from {network.name(range.first)} to {network.name(range.last)}"
 }
 
 fn directions(way: Way, route: Route, network: Network) -> Text {

@@ -54,7 +54,7 @@ test "a station that's shut both ways sends riders on foot" with scenarios {
       Sat 9 Jan 2027 06:00 until Sat 9 Jan 2027 18:00
         Trains do NOT stop here.
         To get here from University: walk 4 min.
-        For Museum, Market, Old Town, Harbor: walk 4 min to University,
+        For all stations from Museum to Harbor: walk 4 min to University,
           then take Red southbound.
       At other times: trains stop here and go on as usual.
 

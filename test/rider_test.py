@@ -144,6 +144,11 @@ def is_skipped_by_host(station, diversion, in_force):
     return False
 
 
+def borrowed_stops(via, own, in_force):
+    is_run = all(track(via) <= track(n) for n in own if n.change == "ONLY")
+    return [s for s in detour(via) if is_run and not is_skipped_by_host(s, via, in_force)]
+
+
 def model_stops(route, in_force):
     """Returns None if the route's notices contradict each other."""
     own = [notice for notice in in_force if route_of(notice) == route]
@@ -155,8 +160,7 @@ def model_stops(route, in_force):
         if all(station in shorthand.stops(notice, LINES) for notice in own):
             stops.append(station)
         for via in [n for n in own if n.change == "VIA" and n.first == station][:1]:
-            if all(track(via) <= track(n) for n in own if n.change == "ONLY"):
-                stops += [s for s in detour(via) if not is_skipped_by_host(s, via, in_force)]
+            stops += borrowed_stops(via, own, in_force)
     return stops
 
 
@@ -164,11 +168,22 @@ def onward(stops, station):
     return stops[stops.index(station) + 1 :] if station in stops else []
 
 
-class City:
-    """Every route's stops at one moment, and the walks."""
+def later_stations(station, route, in_force):
+    """Returns the line's stations after this one, or after where trains left the line to stop here."""
+    usual = USUAL[route]
+    if station in usual:
+        return onward(usual, station)
+    own = [notice for notice in in_force if route_of(notice) == route]
+    junctions = [n.first for n in own if n.change == "VIA" and station in borrowed_stops(n, own, in_force)]
+    return onward(usual, min(junctions, key=usual.index))
 
-    def __init__(self, trains, walks):
-        self.trains, self.walks = trains, walks
+
+class City:
+    """The notices and every route's stops at one moment, and the walks."""
+
+    def __init__(self, in_force, walks):
+        self.in_force, self.walks = in_force, walks
+        self.trains = {route: model_stops(route, in_force) for route in USUAL}
 
     def steps_from(self, station):
         """Yields each step's minutes, its rank in a tie, its train or its walk's minutes, and its end."""
@@ -272,40 +287,31 @@ def diversions_cross(route, trains):
     return [stop for stop in ahead if stop in back] != [stop for stop in back[::-1] if stop in ahead]
 
 
-def follow(directions, start, end, route, city):
-    """Returns the reminder that the directions call for, if any."""
+def directions(start, end, route, city):
+    """Returns the words for a journey, and the reminder that they call for, if any."""
     trains = city.trains
     best = None if trains[REVERSE[route]] is None else best_journey(start, end, route, trains)
-    if best is None and end in city.best_ways(start):
+    if best is not None:
+        seen[f"{len(best)} trains"] += 1
+        return in_words(best), DOUBLING_REMINDER
+
+    if end in city.best_ways(start):
         _, steps = city.best_ways(start)[end]
-        assert directions == in_words(steps), f"{start} to {end}: {directions!r} isn't {steps}"
         seen[f"way of {len(steps)} steps"] += 1
-        return WAY_REMINDER
+        return in_words(steps), WAY_REMINDER
 
     if trains[REVERSE[route]] is None:
-        assert directions == f"ask staff, as {REVERSE[route]} is not confirmed"
         seen["unconfirmed return"] += 1
-        return None
+        return f"ask staff, as {REVERSE[route]} is not confirmed", None
 
-    problem = f"{start} to {end}: the poster says {directions!r}, but the best is {best}"
     if end not in reachable(start, trains[route], trains[REVERSE[route]]):
-        assert directions == "doubling back will NOT work", problem
         seen["impossible"] += 1
-    elif best is None:
-        assert directions == "ask staff, as there is only a roundabout way", problem
-        # Only a crossing allows a journey that posters don't spell out.
-        assert diversions_cross(route, trains), f"{start} to {end} needs directions"
-        seen["roundabout"] += 1
-    else:
-        legs = re.findall(r"(?:ride|take) (\w+ \w+)(?: to (\w))?", directions)
-        assert [(train, leave or end) for train, leave in legs] == best, problem
-        for train, leave in legs:
-            assert (leave or end) in onward(trains[train], start), f"can't ride {train} from {start}"
-            start = leave or end
-        assert start == end
-        seen[f"{len(legs)} trains"] += 1
-        return DOUBLING_REMINDER
-    return None
+        return "doubling back will NOT work", None
+
+    # Only a crossing allows a journey that posters don't spell out.
+    assert diversions_cross(route, trains), f"{start} to {end} needs directions"
+    seen["roundabout"] += 1
+    return "ask staff, as there is only a roundabout way", None
 
 
 def quicker_way(start, end, route, city):
@@ -320,12 +326,22 @@ def quicker_way(start, end, route, city):
     return in_words(steps)
 
 
+def name_destinations(group, usual):
+    if len(group) < 4:
+        return ", ".join(group)
+    if between(usual, group[0], group[-1]) != group:
+        seen["long list with a gap"] += 1
+        return ", ".join(group)
+    seen["range"] += 1
+    return f"all stations from {group[0]} to {group[-1]}"
+
+
 def by_destination(opening, words_for, usual):
     groups = {}
     for destination in sorted(words_for, key=usual.index):
         if words_for[destination]:
             groups.setdefault(words_for[destination], []).append(destination)
-    return [f"{opening} {', '.join(group)}: {words}." for words, group in groups.items()]
+    return [f"{opening} {name_destinations(group, usual)}: {words}." for words, group in groups.items()]
 
 
 def check_entry(sentences, station, route, city):
@@ -360,27 +376,24 @@ def check_entry(sentences, station, route, city):
         assert advice[:1] == [f"{warning} The last time, it {rest}."], f"no warning at {station}"
         advice = advice[1:]
 
-    has_arrival, reminders, expected, first, quicker = False, set(), [], {}, {}
-    for sentence in advice:
-        if arrival := re.fullmatch(r"To get here from (\w): (.*)\.", sentence):
-            reminders.add(follow(arrival[2], arrival[1], station, route, city))
-            has_arrival = True
-            expected = [sentence]
-            if words := quicker_way(arrival[1], station, route, city):
-                expected.append(f"Or from {arrival[1]}: {words}.")
-        elif not sentence.startswith("Or "):
-            destinations, directions = re.fullmatch(r"For (.*): (.*)\.", sentence).groups()
-            for destination in destinations.split(", "):
-                reminders.add(follow(directions, station, destination, route, city))
-                reached.append(destination)
-                first[destination] = directions
-                quicker[destination] = quicker_way(station, destination, route, city)
+    reminders, expected, first, quicker = set(), [], {}, {}
+    earlier_stops = [s for s in usual if s in stops and station in onward(usual, s)]
+    if station not in stops and earlier_stops:
+        start = earlier_stops[-1]
+        words, reminder = directions(start, station, route, city)
+        reminders.add(reminder)
+        expected.append(f"To get here from {start}: {words}.")
+        if words := quicker_way(start, station, route, city):
+            expected.append(f"Or from {start}: {words}.")
+    for destination in later_stations(station, route, city.in_force):
+        if destination not in reached:
+            first[destination], reminder = directions(station, destination, route, city)
+            reminders.add(reminder)
+            quicker[destination] = quicker_way(station, destination, route, city)
     expected += by_destination("For", first, usual) + by_destination("Or for", quicker, usual)
     assert advice == expected, f"{station}, {route}: {advice} isn't {expected}"
     if any(sentence.startswith("Or ") for sentence in advice):
         reminders.add(WAY_REMINDER)
-    assert set(onward(usual, station)) <= set(reached), "a destination was left out"
-    assert has_arrival == (station not in stops and any(station in onward(usual, s) for s in stops))
     return reminders
 
 
@@ -424,10 +437,8 @@ def check_weekend(notices, walks):
     posters = read_posters(run.stdout)
     reminders = {station: set() for station in STATIONS}
     for hour in HOURS:
-        in_force = [notice for notice in notices if notice.start <= hour < notice.end]
-        trains = {route: model_stops(route, in_force) for route in USUAL}
-        seen["calls twice"] += any(stops and len(set(stops)) < len(stops) for stops in trains.values())
-        city = City(trains, walks)
+        city = City([notice for notice in notices if notice.start <= hour < notice.end], walks)
+        seen["calls twice"] += any(stops and len(set(stops)) < len(stops) for stops in city.trains.values())
         for station, route in itertools.product(STATIONS, USUAL):
             reminders[station] |= check_entry(posters.get((station, route, hour)), station, route, city)
     check_other_times(run.stdout, reminders)
@@ -449,7 +460,7 @@ def main():
             raise
 
     print(dict(seen))
-    assert len(+seen) == 16, "the weekends no longer exercise every kind of case"
+    assert len(+seen) == 18, "the weekends no longer exercise every kind of case"
 
 
 main()
