@@ -1,5 +1,5 @@
 // Posters whose sentences have four or more destinations.
-import server/scenarios { run_command, write_file }
+import server/scenarios { CommandResult, run_command, write_file }
 import ./main
 
 const gold = """
@@ -17,11 +17,268 @@ const gold = """
 
   """
 
+fn run_posters(network: Str, notices: Str, station: Str) -> CommandResult {
+  write_file("network", network)
+  write_file("notices", notices)
+  run_command("posters network notices --station {station}")
+}
+
+test "a long list gives its first and last, and a short one beside it stays" with scenarios {
+  network = """
+    station HBR Harbor
+    station OLD Old Town
+    station MKT Market
+    station MUS Museum
+    station LIB Library
+    station UNI University
+    station ZOO Zoo
+    station AIR Airport
+    station DOC Docks
+    station CAN Canal Street
+    station FDY Foundry
+    station STA Stadium
+    station WES West Gate
+    station PRK Park
+
+    line Red N HBR OLD MKT MUS LIB UNI ZOO AIR
+    line Blue N DOC MKT CAN FDY UNI STA
+    line Green E WES CAN MUS PRK
+    walk OLD MKT 9
+    """
+  notices = "Red/N OLD 20270109T0600-20270109T1800 SKIP"
+  poster = """
+    ========================================================================
+    Service at Old Town
+    ========================================================================
+
+    Red northbound
+      Sat 9 Jan 2027 06:00 until Sat 9 Jan 2027 18:00
+        Trains do NOT stop here.
+        To get here from Harbor: ride Red northbound to Market, then take
+          Red southbound.
+        For all stations from Market to Airport: ride Red southbound to
+          Harbor, then take Red northbound.
+        Or for Market: walk 9 min.
+      At other times: trains stop here and go on as usual.
+
+    Red southbound
+      No changes: trains stop here and go on as usual.
+
+    Finish your journey before the period ends.
+
+
+    """
+
+  scenarios.run(main.main, autostart: false, () => {
+    run = run_posters(network, notices, "OLD")
+    expect run == CommandResult { stdout: poster }
+  })
+}
+
+test "three destinations are listed, and four are a range" with scenarios {
+  notices = """
+    Gold/E C-E 20270109T0600-20270109T1200 SKIP
+    Gold/E C-F 20270109T1200-20270109T1800 SKIP
+    """
+  poster = """
+    ========================================================================
+    Service at Bridge
+    ========================================================================
+
+    Gold eastbound
+      Sat 9 Jan 2027 06:00 until Sat 9 Jan 2027 12:00
+        Trains stop here. Then: Ferry, Grove, Hill, Island, Junction.
+        For Castle, Dale, Elm: ride Gold eastbound to Ferry, then take
+          Gold westbound.
+      Sat 9 Jan 2027 12:00 until Sat 9 Jan 2027 18:00
+        Trains stop here. Then: Grove, Hill, Island, Junction.
+        For all stations from Castle to Ferry: ride Gold eastbound to
+          Grove, then take Gold westbound.
+      At other times: trains stop here and go on as usual.
+
+    Gold westbound
+      No changes: trains stop here and go on as usual.
+
+    If you double back, finish your journey before the period ends.
+
+
+    """
+
+  scenarios.run(main.main, autostart: false, () => {
+    run = run_posters(gold, notices, "B")
+    expect run == CommandResult { stdout: poster }
+  })
+}
+
+test "a range can say that doubling back won't work" with scenarios {
+  notices = "Gold/E A-E 20270109T0600-20270109T1800 ONLY"
+  poster = """
+    ========================================================================
+    Service at Abbey
+    ========================================================================
+
+    Gold eastbound
+      Sat 9 Jan 2027 06:00 until Sat 9 Jan 2027 18:00
+        Trains stop here. Then: Bridge, Castle, Dale, Elm.
+        For all stations from Ferry to Junction: doubling back will NOT
+          work.
+      At other times: trains stop here and go on as usual.
+
+    Gold westbound
+      No changes: trains end here as usual.
+
+
+    """
+
+  scenarios.run(main.main, autostart: false, () => {
+    run = run_posters(gold, notices, "A")
+    expect run == CommandResult { stdout: poster }
+  })
+}
+
+test "a range runs in the direction of travel, and can follow \"Or for\"" with scenarios {
+  notices = "Gold/W G 20270109T0600-20270109T1800 SKIP"
+  poster = """
+    ========================================================================
+    Service at Grove
+    ========================================================================
+
+    Gold eastbound
+      No changes: trains stop here and go on as usual.
+
+    Gold westbound
+      Sat 9 Jan 2027 06:00 until Sat 9 Jan 2027 18:00
+        Trains do NOT stop here.
+        To get here from Hill: ride Gold westbound to Ferry, then take
+          Gold eastbound.
+        Or from Hill: ride Gold westbound to Ferry, then walk 3 min.
+        For all stations from Ferry to Abbey: ride Gold eastbound to Hill,
+          then take Gold westbound.
+        Or for Ferry: walk 3 min.
+        Or for all stations from Elm to Abbey: walk 3 min to Ferry, then
+          take Gold westbound.
+      At other times: trains stop here and go on as usual.
+
+    Finish your journey before the period ends.
+
+
+    """
+
+  scenarios.run(main.main, autostart: false, () => {
+    run = run_posters("{gold}walk G F 3", notices, "G")
+    expect run == CommandResult { stdout: poster }
+  })
+}
+
+test "a range keeps the codes of stations that share a name, and wraps as usual" with scenarios {
+  network = """
+    station A Abbey
+    station B Bridge
+    station W1 Western
+    station C Castle
+    station D Dale
+    station T Northern Airport Terminals
+    station W2 Western
+    line Gold E A B W1 C D T
+    line Gray N C W2
+    """
+  notices = "Gold/E B 20270109T0600-20270109T1800 SKIP"
+  poster = """
+    ========================================================================
+    Service at Bridge
+    ========================================================================
+
+    Gold eastbound
+      Sat 9 Jan 2027 06:00 until Sat 9 Jan 2027 18:00
+        Trains do NOT stop here.
+        To get here from Abbey: ride Gold eastbound to Western (W1), then
+          take Gold westbound.
+        For all stations from Western (W1) to Northern Airport Terminals:
+          ride Gold westbound to Abbey, then take Gold eastbound.
+      At other times: trains stop here and go on as usual.
+
+    Gold westbound
+      No changes: trains stop here and go on as usual.
+
+    If you double back, finish your journey before the period ends.
+
+
+    """
+
+  scenarios.run(main.main, autostart: false, () => {
+    run = run_posters(network, notices, "B")
+    expect run == CommandResult { stdout: poster }
+  })
+}
+
+test "a station on a diversion has a range of the line's own stations" with scenarios {
+  notices = "Gold/E B-H 20270109T0600-20270109T1800 VIA/Gray"
+  poster = """
+    ========================================================================
+    Service at Quay
+    ========================================================================
+
+    Gold eastbound
+      Sat 9 Jan 2027 06:00 until Sat 9 Jan 2027 18:00
+        Trains stop here. Then: Hill, Island, Junction.
+        For all stations from Castle to Grove: ride Gold eastbound to
+          Hill, then take Gold westbound.
+      At other times: trains do not stop here.
+
+    Gray eastbound
+      No changes: trains stop here and go on as usual.
+
+    Gray westbound
+      No changes: trains stop here and go on as usual.
+
+    If you double back, finish your journey before the period ends.
+
+
+    """
+
+  scenarios.run(main.main, autostart: false, () => {
+    run = run_posters("{gold}station Q Quay\nline Gray E B Q H", notices, "Q")
+    expect run == CommandResult { stdout: poster }
+  })
+}
+
+test "a range can say to ask staff" with scenarios {
+  notices = """
+    Gold/E C-F 20270109T0600-20270109T1800 SKIP
+    Gold/W J-G 20270109T0600-20270109T1800 ONLY
+    Gold/W D-A 20270109T0600-20270109T1800 ONLY
+    """
+  poster = """
+    ========================================================================
+    Service at Bridge
+    ========================================================================
+
+    Gold eastbound
+      Sat 9 Jan 2027 06:00 until Sat 9 Jan 2027 18:00
+        Trains stop here. Then: Grove, Hill, Island, Junction.
+        For all stations from Castle to Ferry: ask staff, as Gold
+          westbound is not confirmed.
+      At other times: trains stop here and go on as usual.
+
+    Gold westbound
+      Sat 9 Jan 2027 06:00 until Sat 9 Jan 2027 18:00
+        Service is NOT CONFIRMED. Ask staff before you travel.
+      At other times: trains stop here and go on as usual.
+
+
+    """
+
+  scenarios.run(main.main, autostart: false, () => {
+    run = run_posters(gold, notices, "B")
+    expect run.exit_code == 1 and run.stdout == poster
+    expect run.stderr.starts_with("Clash")
+  })
+}
+
 // Bridge's poster, with each sentence on one row. A notice's * stands for all of Saturday daytime.
 fn poster_at_bridge(more_network: Str, notices: [Str]) -> Text {
-  write_file("network", gold + more_network)
-  write_file("notices", notices.join("\n").replace("*", "20270109T0600-20270109T1800"))
-  run_command("posters network notices --station B").stdout.replace("\n      ", " ")
+  codes = notices.join("\n").replace("*", "20270109T0600-20270109T1800")
+  run_posters(gold + more_network, codes, "B").stdout.replace("\n      ", " ")
 }
 
 test "a range never has riders leave a train where it doesn't stop" with scenarios {
