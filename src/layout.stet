@@ -1,19 +1,20 @@
 // Puts a poster into words, as plain text.
 import unicode
 import unicode/wrapping
+import ./district { District }
 import ./network { Network, Route, Station }
 import ./poster { Poster, Section }
-import ./ranges
-import ./report { Advice, Report, Way }
+import ./ranges { Context }
+import ./report { Advice, Way }
 import ./transit { Means, Step }
 
 const width = 72
 
-pub fn text(poster: Poster, network: Network) -> Text {
+pub fn text(poster: Poster, network: Network, around: District) -> Text {
   rule = "=".repeat(width)
   var page = "{rule}\n{paragraph(0, "Service at {network.name(poster.station)}")}{rule}\n"
   for section in poster.sections {
-    page.add("\n{section_text(section, poster.station, network)}")
+    page.add("\n{section_text(section, poster.station, network, around)}")
   }
 
   if poster.sections.is_empty() { page.add("\nNo line serves this station.\n") }
@@ -30,13 +31,12 @@ fn has_advice(poster: Poster, is_wanted: fn(Advice) -> Bool) -> Bool {
   poster.sections.any(section => section.entries.any(entry => entry.report.advice().any(is_wanted)))
 }
 
-fn section_text(section: Section, station: Station, network: Network) -> Text {
+fn section_text(section: Section, station: Station, network: Network, around: District) -> Text {
   var out = "{section.route.title()}\n"
   for entry in section.entries {
     out.add("  {entry.window.in_words()}\n")
-    for sentence in sentences(entry.report, station, section.route, network) {
-      out.add(paragraph(4, sentence))
-    }
+    context = Context { station, route: section.route, entry, around }
+    for sentence in sentences(context, network) { out.add(paragraph(4, sentence)) }
   }
 
   when = if section.entries.is_empty() { "No changes" } else { "At other times" }
@@ -49,8 +49,8 @@ fn usual_service(station: Station, route: Route) -> Str {
   "trains stop here and go on as usual"
 }
 
-fn sentences(report: Report, station: Station, route: Route, network: Network) -> List<Text> {
-  match report {
+fn sentences(context: Context, network: Network) -> List<Text> {
+  match context.entry.report {
     :unconfirmed => ["Service is NOT CONFIRMED. Ask staff before you travel."]
     :stops(onward, missed) => {
       next = if onward.is_empty() {
@@ -60,20 +60,20 @@ fn sentences(report: Report, station: Station, route: Route, network: Network) -
       }
 
       ["Trains stop here. {next}"]
-        + last_call_warning(onward, station, network)
-        + departures(missed, route, network)
+        + last_call_warning(onward, context.station, network)
+        + departures(missed, context, network)
     }
     :passes(arrival, missed) => {
       var lines: List<Text> = ["Trains do NOT stop here."]
       if arrival is some(advice) {
         from = network.name(advice.from)
-        lines.push("To get here from {from}: {directions(advice.way, route, network)}.")
+        lines.push("To get here from {from}: {directions(advice.way, context.route, network)}.")
         if advice.quicker is some(steps) {
           lines.push("Or from {from}: {steps_in_words(steps, network)}.")
         }
       }
 
-      lines + departures(missed, route, network)
+      lines + departures(missed, context, network)
     }
   }
 }
@@ -89,26 +89,40 @@ fn last_call_warning(onward: [Station], station: Station, network: Network) -> L
   ["Check before you board, as each train stops here more than once. The last time, it {rest}."]
 }
 
-fn departures(missed: [Advice], route: Route, network: Network) -> List<Text> {
-  first = missed.map(advice => (advice.to, directions(advice.way, route, network)))
-  quicker = missed.filter_map(advice => (advice.to, steps_in_words(try advice.quicker, network)))
-  by_destination("For", first, route, network) + by_destination("Or for", quicker, route, network)
+// `way` has the steps that the words describe, unless they're about doubling back or a dead end.
+data Journey { to: Station, words: Text, way: [Step]? }
+
+fn departures(missed: [Advice], context: Context, network: Network) -> List<Text> {
+  first = missed.map(advice => Journey {
+    to: advice.to,
+    words: directions(advice.way, context.route, network),
+    way: if advice.way is :steps(steps) { steps } else { none },
+  })
+
+  quicker = missed.filter_map(advice => {
+    steps = try advice.quicker
+    Journey { to: advice.to, words: steps_in_words(steps, network), way: steps }
+  })
+
+  by_destination("For", first, context, network)
+    + by_destination("Or for", quicker, context, network)
 }
 
 // Destinations with the same words share a sentence, even if those describe different walks.
 fn by_destination(
   opening: Str,
-  journeys: [(Station, Text)],
-  route: Route,
+  journeys: [Journey],
+  context: Context,
   network: Network,
 ) -> List<Text> {
-  journeys.group_by(((_, words)) => words).map((words, group) => {
-    "{opening} {destinations_in_words(group.map(((to, _)) => to), route, network)}: {words}."
+  journeys.group_by(journey => journey.words).map((words, group) => {
+    "{opening} {destinations_in_words(group, context, network)}: {words}."
   })
 }
 
-fn destinations_in_words(destinations: [Station], route: Route, network: Network) -> Text {
-  range = ranges.of(destinations, route) else return names(destinations, network)
+fn destinations_in_words(group: [Journey], context: Context, network: Network) -> Text {
+  destinations = group.map(journey => journey.to)
+  range = ranges.of(destinations, group[0].way, context) else return names(destinations, network)
   "all stations from {network.name(range.first)} to {network.name(range.last)}"
 }
 

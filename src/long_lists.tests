@@ -311,3 +311,52 @@ test "a range never sends riders round to a station where their train stops" wit
     )
   })
 }
+
+// Gray is the quickest way from Bridge to each of its stations but Elm.
+const gray_and_a_walk = "line Gray E B C D E F G\nwalk B E 9"
+
+test "a range takes in a station with its own advice, if the way goes there too" with scenarios {
+  scenarios.run(main.main, autostart: false, () => {
+    expect poster_at_bridge(gray_and_a_walk, ["Gold/E A-B * ONLY", "Gold/W B-A * ONLY"]).contains(
+      "For all stations from Castle to Grove: take Gray eastbound.\n    For Elm: walk 9 min.\n"
+    )
+    expect poster_at_bridge(gray_and_a_walk, ["Gold/E B * SKIP"]).contains(
+      "Or for all stations from Castle to Grove: take Gray eastbound.\n    Or for Elm: walk 9 min.\n"
+    )
+  })
+}
+
+test "a range leaves out a station that the way misses for any part of the period" with scenarios {
+  scenarios.run(main.main, autostart: false, () => {
+    hours = each(
+      "T0600-20270109T1800",
+      "T0600-20270109T0601",
+      "T1200-20270109T1201",
+      "T1759-20270109T1900",
+    )
+    page = poster_at_bridge(gray_and_a_walk, ["Gold/E B * SKIP", "Gray/E E 20270109{hours} SKIP"])
+    expect page.contains("Gold eastbound\n  Sat 9 Jan 2027 06:00 until Sat 9 Jan 2027 18:00\n")
+    expect page.contains("Or for Castle, Dale, Ferry, Grove: take Gray eastbound.\n")
+  })
+}
+
+test "a range isn't affected by a skip just outside its period" with scenarios {
+  scenarios.run(main.main, autostart: false, () => {
+    hours = each("T0500-20270109T0600", "T1800-20270109T1900")
+    expect poster_at_bridge(gray_and_a_walk, ["Gold/E B * SKIP", "Gray/E E 20270109{hours} SKIP"])
+      .contains("Or for all stations from Castle to Grove: take Gray eastbound.\n")
+  })
+}
+
+test "periods stay apart if only their lists in full would differ" with scenarios {
+  scenarios.run(main.main, autostart: false, () => {
+    // Gray takes 17 minutes to Dale. Doubling back takes 18, and then 16 once it passes Q.
+    stations = "QXYZ".chars.map(letter => "station {letter} {letter}\n").join("")
+    page = poster_at_bridge("{stations}line Pink E A Q C\nline Gray E B X Y Z C E D F G", [
+      "Gold/E A-C * VIA/Pink",
+      "Pink/E Q 20270109T1200-20270109T1800 SKIP",
+    ])
+    expect page.count("Or for all stations from Castle to Grove: take Gray eastbound.\n") == 2
+    expect page.contains("Gold eastbound\n  Sat 9 Jan 2027 06:00 until Sat 9 Jan 2027 12:00\n")
+  })
+}

@@ -31,7 +31,7 @@ Choice is cli.Cli { station as "--station CODE" }
 
 // No poster is put into words unless it's true to the notices that were read, for every route, and
 // gives the best ways.
-claim before layout.text(shown, network) {
+claim before layout.text(shown, network, _) {
   read_network(_) returned network and any read_notices(_, used) returned notices {
     used == network
       and shown.is_true(network.routes, notices)
@@ -141,7 +141,9 @@ fn print_posters(network: Network, notices_file: cli.File, choice: Choice) -> u8
   timelines = network.routes.map(route => timeline.of(route, notices))
   districts = district.all_around(stations, network, notices)
   for batch in stations.chunks(posters_at_once) {
-    for shown in poster.of_each(batch, timelines, districts) { print(layout.text(shown, network)) }
+    for shown in poster.of_each(batch, timelines, districts) {
+      print(layout.text(shown, network, district.find(shown.station, districts)))
+    }
   }
 
   if clashes.is_empty() { all_is_well } else { needs_attention }

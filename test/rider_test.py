@@ -326,25 +326,36 @@ def quicker_way(start, end, route, city):
     return in_words(steps)
 
 
-def name_destinations(group, usual):
-    if len(group) < 4:
-        return ", ".join(group)
-    if between(usual, group[0], group[-1]) != group:
-        seen["long list with a gap"] += 1
-        return ", ".join(group)
-    seen["range"] += 1
-    return f"all stations from {group[0]} to {group[-1]}"
+def gets_there(words, start, end, city):
+    """Whether a rider who follows the words can make each step, and finish at `end`."""
+    steps = re.findall(r"(?:(?:ride|take) (\w+ \w+)|walk (\d+) min)(?: to (\w))?", words)
+    for train, minutes, leave in steps:
+        if (train or int(minutes), leave or end) not in [step[2:] for step in city.steps_from(start)]:
+            return False
+        start = leave or end
+    return start == end
 
 
-def by_destination(opening, words_for, usual):
-    groups = {}
+def by_destination(opening, words_for, station, usual, period):
+    """`period` has the city at each of the period's hours."""
+    groups, sentences = {}, []
     for destination in sorted(words_for, key=usual.index):
         if words_for[destination]:
             groups.setdefault(words_for[destination], []).append(destination)
-    return [f"{opening} {name_destinations(group, usual)}: {words}." for words, group in groups.items()]
+    for words, group in groups.items():
+        names = ", ".join(group)
+        if len(group) >= 4:
+            gaps = set(between(usual, group[0], group[-1])) - set(group)
+            if all(gap in words_for and gets_there(words, station, gap, city) for gap in gaps for city in period):
+                names = f"all stations from {group[0]} to {group[-1]}"
+                seen["range over a gap" if gaps else "range"] += 1
+            else:
+                seen["long list with a gap"] += 1
+        sentences.append(f"{opening} {names}: {words}.")
+    return sentences
 
 
-def check_entry(sentences, station, route, city):
+def check_entry(sentences, station, route, city, period):
     """Returns the reminders that the entry's advice calls for."""
     usual, stops = USUAL[route], city.trains[route]
     if stops is None:
@@ -390,7 +401,8 @@ def check_entry(sentences, station, route, city):
             first[destination], reminder = directions(station, destination, route, city)
             reminders.add(reminder)
             quicker[destination] = quicker_way(station, destination, route, city)
-    expected += by_destination("For", first, usual) + by_destination("Or for", quicker, usual)
+    expected += by_destination("For", first, station, usual, period)
+    expected += by_destination("Or for", quicker, station, usual, period)
     assert advice == expected, f"{station}, {route}: {advice} isn't {expected}"
     if any(sentence.startswith("Or ") for sentence in advice):
         reminders.add(WAY_REMINDER)
@@ -436,11 +448,13 @@ def check_weekend(notices, walks):
 
     posters = read_posters(run.stdout)
     reminders = {station: set() for station in STATIONS}
-    for hour in HOURS:
-        city = City([notice for notice in notices if notice.start <= hour < notice.end], walks)
+    cities = {hour: City([n for n in notices if n.start <= hour < n.end], walks) for hour in HOURS}
+    for hour, city in cities.items():
         seen["calls twice"] += any(stops and len(set(stops)) < len(stops) for stops in city.trains.values())
         for station, route in itertools.product(STATIONS, USUAL):
-            reminders[station] |= check_entry(posters.get((station, route, hour)), station, route, city)
+            entry = posters.get((station, route, hour))
+            period = [cities[h] for h in HOURS if entry and posters.get((station, route, h)) is entry]
+            reminders[station] |= check_entry(entry, station, route, city, period)
     check_other_times(run.stdout, reminders)
 
 
@@ -460,7 +474,7 @@ def main():
             raise
 
     print(dict(seen))
-    assert len(+seen) == 18, "the weekends no longer exercise every kind of case"
+    assert len(+seen) == 19, "the weekends no longer exercise every kind of case"
 
 
 main()
