@@ -30,12 +30,15 @@ Options is cli.Cli { command as "COMMAND" }
 Choice is cli.Cli { station as "--station CODE" }
 
 // No poster is put into words unless it's true to the notices that were read, for every route, and
-// gives the best ways.
-claim before layout.text(shown, network, _) {
+// gives the best ways. Its ranges are checked against the trains that those notices give.
+claim before layout.text(shown, network, around) {
   read_network(_) returned network and any read_notices(_, used) returned notices {
     used == network
       and shown.is_true(network.routes, notices)
       and shown.gives_best_ways(network, notices)
+      and district.all_fit(notices, network)
+      and around.stations.has(shown.station)
+      and around.follows(network, notices)
   }
 }
 

@@ -441,7 +441,7 @@ proof fn follow_from_spells(
 }
 
 // There's only a report if the route comes to the station's district, and has a notice in force.
-proof fn reports_come_from_notices(
+pub proof fn reports_come_from_notices(
   report: Report,
   station: Station,
   route: Route,

@@ -1,10 +1,13 @@
 // What must never happen to a rider, in terms of the notices alone. These hold for any report that
 // `tells` and `other_ways.is_right` allow, which every poster's are, so they would catch a mistake
 // in those, or in rules.stet or way_rules.stet.
+import ./district
 import ./doubling_back { carries }
 import ./network { Network, Route, Station }
 import ./notice { Notice }
 import ./other_ways
+import ./poster
+import ./ranges { Context }
 import ./report { Advice, Report, gives, tells }
 import ./rules
 import ./transit { Step }
@@ -96,6 +99,51 @@ pub proof fn nobody_is_stranded_on_a_way(
   claim can_take_all(steps, advice.from, network, in_force)
 
   timed_steps_can_be_taken(steps, advice.from, network, in_force)
+}
+
+// A rider who follows a range's way to a station that wasn't on its list still gets there.
+pub proof fn nobody_is_stranded_by_a_range(
+  station: Station,
+  way: [Step],
+  context: Context,
+  moment: Moment,
+  network: Network,
+  notices: [Notice],
+) {
+  spec in_force = rules.in_force_at(moment, notices)
+  spec from = context.station
+  spec around = context.around
+
+  require notices.size <= 1 << 48
+  require ranges.is_served(station, way, context), context.entry.window.has(moment)
+  require district.all_fit(notices, network),
+    around.stations.has(from),
+    around.follows(network, notices)
+  require tells(
+    context.entry.report,
+    from,
+    context.route,
+    rules.scene(from, context.route, in_force),
+  )
+
+  spec steps = ranges.ending_at(station, way)
+  claim end_of(steps, from) == station and can_take_all(steps, from, network, in_force)
+
+  poster.reports_come_from_notices(
+    context.entry.report, from, context.route, around.stations, network, in_force,
+  )
+  if around.spells.first_where(spell => spell.window.has(moment)) is some(spell) {
+    district.the_rest_makes_no_difference(
+      steps,
+      from,
+      spell.chart.transit.world(),
+      around.stations,
+      network,
+      in_force,
+    )
+  }
+
+  timed_steps_can_be_taken(steps, from, network, in_force)
 }
 
 proof fn timed_steps_can_be_taken(
