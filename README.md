@@ -103,12 +103,29 @@ alike. Doubling back that needs an earlier call than the last is slower than any
 Otherwise it gives the best way. Only if there's none does it say that doubling back won't work, or
 to ask staff. A period ends whenever any line's notice changes what the poster says.
 
+## Long lists
+
+A "For" or "Or for" sentence with four or more destinations gives just its first and its last.
+
+    For all stations from Market to Airport: ride Red southbound to
+      Harbor, then take Red northbound.
+
+Riders take that to mean each of the line's stations in between. So a list with a gap is only
+shortened if it gives a way that also reaches every station in the gap, for the whole period, and
+each of those has its own "For" sentence. Their own sentences may well be quicker. Any other list
+with a gap stays in full, as here, where no train stops at Elm:
+
+    For Castle, Dale, Ferry, Grove: ride Gold westbound to Abbey, then
+      take Gold eastbound.
+    For Elm: doubling back will NOT work.
+
 ## What's proved, and what's only tested
 
 A claim in src/main.stet ties the proofs together: **no poster is put into words unless it's true to
 the notices that were read, and gives the quickest ways,** for every route and at every moment. The
 proofs start once a line of the file has been parsed, and stop before a poster or a clash is put into
-words. They cover runs that finish, and don't rule out a crash.
+words, except for the choice to shorten a list. They cover runs that finish, and don't rule out a
+crash.
 
 Proved, for all inputs:
 
@@ -136,6 +153,9 @@ Proved, for all inputs:
   ways and their times for the proofs. Each way that's found is checked on every call, against one
   moment's trains: that it keeps to the limits, works step by step, and takes the time that the search
   found. It's proved that a way which passes works for the whole of its period on the poster.
+- **Long lists.** Four or more stations in a row are always shortened, and three or fewer never are.
+  Any station that "all stations" adds to a list has advice of its own, and the list's way gets there
+  too, step by step, for the whole period. That way needn't be quicker than doubling back to it.
 - **Periods.** A poster's periods for a route are in order and don't overlap. What it says of one is
   true for all of it, and at any other time the trains stop here and go on as usual, or usually
   don't come here and still don't. No route that stops at the station is left off.
@@ -152,6 +172,8 @@ Only tested:
   and on damaged notices. Nothing is proved about the Python code.
 - Which of two equally quick ways is shown, and that the check on a way never fails. The search is
   compared with a list of every way, on small random networks.
+- That each sentence's own destinations, way and period are the ones used to shorten it, and that a
+  list with a gap is shortened whenever "Long lists" allows.
 - The words of posters and clashes, which include telling apart stations that share a name, the
   warning where a train calls more than once, the order of sentences and the closing reminder. Also
   that each poster is printed, that nothing is printed twice, that main returns the exit code that
