@@ -124,8 +124,15 @@ with a gap stays in full, as here, where no train stops at Elm:
 A claim in src/main.stet ties the proofs together: **no poster is put into words unless it's true to
 the notices that were read, and gives the quickest ways,** for every route and at every moment. The
 proofs start once a line of the file has been parsed, and stop before a poster or a clash is put into
-words, except for the choice to shorten a list. They cover runs that finish, and don't rule out a
-crash.
+words. Of the wording, they only cover the choice to shorten a list. They cover runs that finish, and
+don't rule out a crash.
+
+The rules about advice, doubling back and ways have two limits:
+
+- While a direction's own notices clash, its riders are just told to ask staff, even if there's a way.
+- Where a train calls at a station more than once, its next stops and doubling back count from its
+  first call. So the train at the platform may not go there. Only ways hold for every call, and the
+  poster's warning about this is only tested.
 
 Proved, for all inputs:
 
@@ -133,43 +140,44 @@ Proved, for all inputs:
   src/rules.stet restates for the proofs. The order of the notices makes no difference to them.
 - **Boarding.** A poster never has a rider board or leave a train at a stop that a notice has taken
   away, on a diversion that isn't run, or in a direction whose notices clash.
-- **Directions.** A notice for one direction never changes the other direction's stops, or makes
-  them unconfirmed.
+- **Directions.** A notice for one direction never changes the stops of its line's other direction,
+  or makes them unconfirmed.
 - **Clashes.** A pair is found just when it's one of the three kinds above and both are in force,
   with its reason and exactly that time. Unless input or output fails, `check` and `posters` print
   every such pair and choose exit code 1, or choose 0 if there's none. Notices that don't clash can
   be obeyed together: some track is left, trains stop at the new ends of the part that all
   shortenings allow, and no diversion is cut in two or displaced by another.
-- **Advice.** Unless the direction is unconfirmed, each later station of the line is either a stop
-  or has advice. A station that trains pass says how to get there from the line's last stop before
-  it, if there is one.
+- **Advice.** Each later station of the line is either one of the train's next stops or has advice.
+  A station that trains pass has advice for getting there from the line's last stop before it, if
+  there is one. Advice may be a dead end: that doubling back won't work, or to ask staff.
 - **Doubling back.** If both directions are confirmed, and a journey of up to three trains that
   reverse at each change works, the advice gives the one with the fewest changes, each at the nearest
   station that will do. Doubling back is only said not to work if no number of the line's trains
-  would get the rider there. Riders are only told to ask staff if the other direction is unconfirmed,
-  or if just some other journey on the line works.
+  would get the rider there. Advice only says to ask staff if the other direction is unconfirmed, or
+  if the line's trains get there only by some other journey.
 - **Ways.** If there's a way, the advice is never a dead end, and no way is quicker than the quickest
-  shown. One is added to doubling back just when it's strictly quicker. src/way_rules.stet restates
-  ways and their times for the proofs. Each way that's found is checked on every call, against one
-  moment's trains: that it keeps to the limits, works step by step, and takes the time that the search
-  found. It's proved that a way which passes works for the whole of its period on the poster.
-- **Long lists.** Four or more stations in a row are always shortened, and three or fewer never are.
-  Any station that "all stations" adds to a list has advice of its own, and the list's way gets there
-  too, step by step, for the whole period. That way needn't be quicker than doubling back to it.
+  shown. One is added to doubling back just when it's strictly quicker. That a way keeps to the
+  limits, works step by step and takes the time that was found is checked on every call, and the
+  program crashes if it doesn't. It's proved that a way which passes works for its whole period.
+  src/way_rules.stet restates ways and their times for the proofs.
+- **Long lists.** A list of four or more stations in a row is always shortened, and a list of three
+  or fewer never is. Any station that "all stations" adds to a list has advice of its own, which may
+  be quicker. The list's way gets there too, step by step, for the whole period. That destinations
+  come in line order, so that "all stations" leaves none of them out, is only tested.
 - **Periods.** A poster's periods for a route are in order and don't overlap. What it says of one is
   true for all of it, and at any other time the trains stop here and go on as usual, or usually
   don't come here and still don't. No route that stops at the station is left off.
 - **Reading.** Once the notices file has been split into records, none is dropped, and no notice is
   changed after it's read. A notice that's accepted is for one of the network's routes, and a
   diversion has just the borrowed line's stations between its junctions.
-- **A notice on its own** gives the stops of the Python reader's three formulas, as copied by hand
-  into a claim in src/service.stet.
+- **A notice on its own** gives the same stops as the Python reader's rules, which were copied by
+  hand into a claim in src/service.stet.
 
 Only tested:
 
-- Splitting the files into records, and turning their text into stations, lines, walks, stretches
-  and times. Agreement with the Python reader is tried on every stretch and change of a small network,
-  and on damaged notices. Nothing is proved about the Python code.
+- Splitting the files into records, and turning their text into stations, lines, walks, directions,
+  stretches, times and changes. Agreement with the Python reader is tried on every stretch and change
+  of a small network, and on damaged notices. Nothing is proved about the Python code.
 - Which of two equally quick ways is shown, and that the check on a way never fails. The search is
   compared with a list of every way, on small random networks.
 - That each sentence's own destinations, way and period are the ones used to shorten it, and that a
