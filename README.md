@@ -131,8 +131,8 @@ The rules about advice, doubling back and ways have two limits:
 
 - While a direction's own notices clash, its riders are just told to ask staff, even if there's a way.
 - Where a train calls at a station more than once, its next stops and doubling back count from its
-  first call. So the train at the platform may not go there. Only ways hold for every call, and the
-  poster's warning about this is only tested.
+  first call, so a rider who boards at a later call may not get there. The poster's warning about
+  that is only tested. Ways work from every call.
 
 Proved, for all inputs:
 
