@@ -66,3 +66,69 @@ Notices here are all for the same window, on examples/network.txt unless another
    says "Then: Park, North, Zoo." Also, `St John's` and `St John’s` count as different names.
 8. **An empty notices file gives posters that say "No changes",** with exit code 0. So a failed
    export looks just like a quiet weekend.
+
+## 9 January 2027, a second look, of 90db383
+
+One more small bug, again in stations' names. The code is as it was for the review above, so that
+review's bug and its eight points still stand.
+
+### What I tried
+
+- Larger networks than before: about 350 random ones, with lines of up to 26 stations, parts that
+  don't connect, and more than one batch of posters. All matched the model in test/rider_test.py.
+- The same weekend written in other ways, on about 800 such networks: notices shuffled and doubled,
+  windows cut in two, and skips written a station at a time. No poster changed. Nor did any on one
+  core, or with `--station`, which I tried on a fifth of them.
+- The Python side. `write` refused time zones, seconds and fields that don't fit. `compare` agreed on
+  200,000 damaged notices, and on a million good ones. It also ran through a link, with no
+  environment, and with a misleading `PYTHONPATH`. Without main.foreign, the program says so.
+- 2,000 dates against Python's calendar, and the wrapping of long names with wide characters.
+- Swapped files, posters given back as notices, control characters, Latin-1, closed outputs and an
+  output that's cut short.
+- Other sizes. A line of 400 stations takes 1 second, and a year of nightly work on a line of 60
+  takes 2. A year's 15,600 notices on the hour, for 500 stations, take 45 seconds and 1.9 GB. A
+  weekend's 485 notices at five-minute times, for 3,061 stations on 150 lines, take 82 seconds.
+  2,000 notices in force at once on one route take 2 seconds, but I stopped 20,000 after 100.
+
+### Bug
+
+**1. Adding a code can give a station another station's name.** It takes a name that already ends
+with a code in brackets, so it should be rare.
+
+    printf 'station A Abbey\nstation T1 Airport\nstation M1 Airport (T1)\n' > network
+    printf 'station T2 Airport\nline Red N A T1 M1 T2\n' >> network
+    echo 'Red/N T1 20270109T0600-20270109T1800 SKIP' > notices
+    tmp/main posters network notices --station A
+
+T1 and M1 should be shown differently, or the network should be refused. As it is, a rider for T1
+reads that the train stops there, against rule 1 in NOTES.md. With exit code 0, the program prints:
+
+    Trains stop here. Then: Airport (T1), Airport (T2).
+    For Airport (T1): ride Red northbound to Airport (T1), then take
+      Red southbound.
+
+Without `--station`, two posters are headed "Service at Airport (T1)". One says that northbound
+trains do NOT stop, and the other says "No changes".
+
+### For the owner to decide
+
+Notices are for one window, on examples/network.txt unless another is given.
+
+1. **A diversion that has to be split escapes the borrowed line's skip at the split.** Take
+   `line Red N A B C D E` and `line Blue N A X C Y E`. `Red/N A-E VIA/Blue` is refused with "split it
+   there", so the author writes `A-C` and `C-E`. With `Blue/N X-Y SKIP`, Blue passes X, C and Y. Red,
+   on the same track, passes X and Y but is shown stopping at C, and Blue's riders are told "Or for
+   C: take Red northbound". That follows README.md, since C is now a junction. But if Blue's platform
+   is shut, it's wrong unless the author also writes `Red/N C SKIP`, and nothing says to.
+2. **A line that's shut in the middle can't be written.** `Red/N HBR-MKT ONLY` with
+   `Red/N UNI-AIR ONLY` is a clash, so the whole direction is NOT CONFIRMED. If the author writes
+   `Red/N MUS-LIB SKIP` instead, Market's poster says "Then: University, Zoo, Airport", over track
+   that's shut. Is a notice needed for a line that runs in two parts?
+3. **A comment after a station's name goes on the posters.** `station Z Zoo # ask Dave` gives
+   "Zoo # ask Dave", with no warning. After a notice, the same comment is refused.
+4. **`West Gate` and `Westgate` get no codes,** though NOTES.md promises them for a shared name
+   "whatever its case or spacing". Only the kind and number of spaces between words is ignored.
+5. **`compare` passes a file that has no good notice.** Given the network file twice, it says "The
+   readers agree on 21 of 21 notices", with exit code 0. README.md says that refusals count as
+   agreement, but the answer doesn't say how many there were.
+6. **`--station OLD --station MKT` prints only Market's poster,** with exit code 0 and no warning.
