@@ -1,4 +1,4 @@
-// Whole posters that give ways by other lines and on foot, as the owner wrote them out.
+// Whole posters, as the owner wrote them out.
 import server/scenarios { CommandResult, run_command, write_file }
 import ./main
 
@@ -22,6 +22,19 @@ const city = """
   line Blue N DOC MKT CAN FDY UNI STA
   line Green E WES CAN MUS PRK
 
+  """
+
+// Blue meets Red at Castle, so a diversion from Abbey to Elm has to be split there.
+const two_lines = """
+  station A Abbey
+  station B Bank
+  station C Castle
+  station D Dale
+  station E Elm
+  station X Exchange
+  station Y Yard
+  line Red N A B C D E
+  line Blue N A X C Y E
   """
 
 fn run_on(network: Str, notices: Str, command: Str) -> CommandResult {
@@ -380,5 +393,96 @@ test "a walk that's given twice is refused" with scenarios {
     run = run_on(network, notices, "check network notices")
     expect run.exit_code == 2 and run.stdout == ""
     expect run.stderr.starts_with("network:5:")
+  })
+}
+
+test "a suspended line's diverted trains aren't shown until the suspension ends" with scenarios {
+  notices = """
+    Red/N HBR-AIR 20270109T0600-20270109T1200 SKIP
+    Red/N MKT-UNI 20270109T0600-20270109T1800 VIA/Blue
+    """
+  poster = """
+    ========================================================================
+    Service at Canal Street
+    ========================================================================
+
+    Red northbound
+      Sat 9 Jan 2027 12:00 until Sat 9 Jan 2027 18:00
+        Trains stop here. Then: Foundry, University, Zoo, Airport.
+        For Museum, Library: ride Red northbound to University, then take
+          Red southbound.
+        Or for Museum: take Green eastbound.
+        Or for Library: ride Red northbound to University, then walk 4
+          min.
+      At other times: trains do not stop here.
+
+    Blue northbound
+      No changes: trains stop here and go on as usual.
+
+    Blue southbound
+      No changes: trains stop here and go on as usual.
+
+    Green eastbound
+      No changes: trains stop here and go on as usual.
+
+    Green westbound
+      No changes: trains stop here and go on as usual.
+
+    Finish your journey before the period ends.
+
+
+    """
+
+  scenarios.run(main.main, autostart: false, () => {
+    run = run_on(
+      "{city}walk OLD MKT 9\nwalk MUS LIB 12\nwalk LIB UNI 4\nwalk ZOO STA 6",
+      notices,
+      "posters network notices --station CAN",
+    )
+    expect run == CommandResult { stdout: poster }
+  })
+}
+
+test "only a skip of both its ends, in its direction, takes away a diversion's stops"
+    with scenarios {
+  notices = """
+    Red/N A-C 20270109T0600-20270109T1800 VIA/Blue
+    Red/N A-C 20270109T0600-20270109T1000 SKIP
+    Red/N A-B 20270109T1000-20270109T1400 SKIP
+    Red/N C 20270109T1000-20270109T1400 SKIP
+    Red/S C-A 20270109T1400-20270109T1800 SKIP
+    """
+  poster = """
+    ========================================================================
+    Service at Exchange
+    ========================================================================
+
+    Red northbound
+      Sat 9 Jan 2027 10:00 until Sat 9 Jan 2027 14:00
+        Trains stop here. Then: Dale, Elm.
+        For Bank, Castle: ride Red northbound to Dale, then take Red
+          southbound.
+        Or for Bank: ride Blue northbound to Castle, then take Red
+          southbound.
+        Or for Castle: take Blue northbound.
+      Sat 9 Jan 2027 14:00 until Sat 9 Jan 2027 18:00
+        Trains stop here. Then: Castle, Dale, Elm.
+        For Bank: doubling back will NOT work.
+      At other times: trains do not stop here.
+
+    Blue northbound
+      No changes: trains stop here and go on as usual.
+
+    Blue southbound
+      No changes: trains stop here and go on as usual.
+
+    Finish your journey before the period ends.
+
+
+    """
+
+  scenarios.run(main.main, autostart: false, () => {
+    run = run_on(two_lines, notices, "posters network notices --station X")
+    expect run == CommandResult { stdout: poster }
   })
 }
