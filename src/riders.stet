@@ -62,6 +62,23 @@ pub proof fn nobody_boards_or_leaves_where_trains_pass(
   only_open_stops(route.stations.size, route.reversed(), in_force)
 }
 
+// From one end of a skip to the other, trains stop nowhere, whatever track they're on. So a skip of
+// the whole line suspends it.
+pub proof fn nobody_waits_inside_a_skip(skip: Notice, station: Station, in_force: [Notice]) {
+  spec route = skip.route
+
+  require in_force.has(skip), skip.change is :skip, is_open(station, route, in_force)
+
+  claim (any at, own in route.stations { own == station and not (skip.first <= at <= skip.last) })
+    or any diversion in in_force {
+      diversion.route == route
+        and diversion.diverts_through(station)
+        and (diversion.first < skip.first or diversion.last > skip.last)
+    }
+
+  claim skip.first > 0 or skip.last < route.stations.size - 1
+}
+
 // The step's train is confirmed, and stops at both ends even if it's boarded at its last call. Or
 // the step is one of the network's walks.
 spec fn can_take(step: Step, from: Station, network: Network, in_force: [Notice]) -> Bool {

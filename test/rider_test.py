@@ -144,9 +144,17 @@ def is_skipped_by_host(station, diversion, in_force):
     return False
 
 
+def is_run(via, own):
+    return all(track(via) <= track(n) for n in own if n.change == "ONLY")
+
+
 def borrowed_stops(via, own, in_force):
-    is_run = all(track(via) <= track(n) for n in own if n.change == "ONLY")
-    return [s for s in detour(via) if is_run and not is_skipped_by_host(s, via, in_force)]
+    if not is_run(via, own):
+        return []
+    if any(n.change == "SKIP" and not {via.first, via.last} & set(shorthand.stops(n, LINES)) for n in own):
+        seen["diversion inside a skip"] += 1
+        return []
+    return [s for s in detour(via) if not is_skipped_by_host(s, via, in_force)]
 
 
 def model_stops(route, in_force):
@@ -474,7 +482,7 @@ def main():
             raise
 
     print(dict(seen))
-    assert len(+seen) == 19, "the weekends no longer exercise every kind of case"
+    assert len(+seen) == 20, "the weekends no longer exercise every kind of case"
 
 
 main()
