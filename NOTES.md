@@ -10,7 +10,7 @@
 
 ## Rules that must always hold
 
-1. A poster never tells me to board or leave a train where it doesn't stop.
+1. A poster never tells me to board or leave a train where it doesn't stop, diverted or not.
 2. A change in one direction leaves the other direction's trains alone.
 3. Contradictory notices are reported together, with the period in which they clash.
 4. If doubling back on up to three trains will get me there, the poster says how. It never says that

@@ -73,6 +73,10 @@ A train stops at one of its own stations unless a notice for its line and direct
 away. A diversion isn't run if it's beyond the end of a shortened line. Between the junctions,
 diverted trains pass any station that the borrowed line is skipping in the direction that they use.
 
+A skip that includes both ends of a diversion, for the same line and direction, takes away the
+diversion's stops too. That's no clash. A skip that includes only one end leaves them, even if another
+skip includes the other.
+
 **Shortening a borrowed line doesn't shut its stations to diverted trains.** If such a station is
 really shut, write a `SKIP` for it on the borrowed line too, or posters will show those trains
 stopping there.
@@ -139,7 +143,8 @@ Proved, for all inputs:
 - **Stops.** The stops, and their order, are just those of "How notices combine", which
   src/rules.stet restates for the proofs. The order of the notices makes no difference to them.
 - **Boarding.** A poster never has a rider board or leave a train at a stop that a notice has taken
-  away, on a diversion that isn't run, or in a direction whose notices clash.
+  away, on a diversion that isn't run or is inside a skip, or in a direction whose notices clash. A
+  skip of the whole line leaves no stop at all.
 - **Directions.** A notice for one direction never changes the stops of its line's other direction,
   or makes them unconfirmed.
 - **Clashes.** A pair is found just when it's one of the three kinds above and both are in force,

@@ -61,6 +61,11 @@ pub fn Notice.cuts_off(self, other: Notice) -> Bool {
   @change is :only and (other.first < @first or other.last > @last)
 }
 
+// Whether this is a skip whose stretch includes both ends of the other notice's.
+pub fn Notice.skips_all_of(self, other: Notice) -> Bool {
+  @change is :skip and @first <= other.first and other.last <= @last
+}
+
 // Whether this is a diversion that leaves its line at this position.
 pub fn Notice.diverts_at(self, position: Int) -> Bool { @change is :via(_) and @first == position }
 

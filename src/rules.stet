@@ -51,7 +51,7 @@ pub spec fn leaves_at(notice: Notice, route: Route, position: Int) -> Bool {
 
 pub spec fn borrowed_stops(diversion: Notice, in_force: [Notice]) -> List<Station> {
   :via(detour) = diversion.change else return []
-  if is_cut_off(diversion, in_force) { return [] }
+  if is_cut_off(diversion, in_force) or is_inside_skip(diversion, in_force) { return [] }
   detour.stations.filter(station => not is_skipped(station, detour.host, in_force))
 }
 
@@ -61,6 +61,16 @@ pub spec fn is_cut_off(diversion: Notice, in_force: [Notice]) -> Bool {
     notice.route == diversion.route
       and notice.change is :only
       and not (notice.first <= diversion.first and diversion.last <= notice.last)
+  }
+}
+
+// One skip for the same trains includes both ends of the diversion.
+pub spec fn is_inside_skip(diversion: Notice, in_force: [Notice]) -> Bool {
+  any notice in in_force {
+    notice.route == diversion.route
+      and notice.change is :skip
+      and notice.first <= diversion.first <= notice.last
+      and notice.first <= diversion.last <= notice.last
   }
 }
 
@@ -83,6 +93,7 @@ pub spec fn brings_trains(
     and diversion.change is :via(detour)
     and detour.stations.has(station)
     and not is_cut_off(diversion, in_force)
+    and not is_inside_skip(diversion, in_force)
     and not is_skipped(station, detour.host, in_force)
 }
 

@@ -40,7 +40,8 @@ pub fn stops(route: Route, in_force: [Notice]) -> List<Station> {
       == not in_force.any(notice => notice.route == route and notice.removes(position))
   }
 
-  // They stop anywhere else only on a diversion that isn't cut off, where its host isn't skipping.
+  // They stop anywhere else only on a diversion that's neither cut off nor inside a skip, where its
+  // host isn't skipping.
   claim every station in result {
     route.stations.has(station)
       or any notice in in_force { rules.brings_trains(notice, station, route, in_force) }
@@ -73,7 +74,10 @@ pub fn borrowed_stops(diversion: Notice, in_force: [Notice]) -> List<Station> {
   claim every stop in result { diversion.diverts_through(stop) }
 
   :via(detour) = diversion.change else return []
-  if in_force.any(notice => notice.cuts_off(diversion) and notice.route == diversion.route) {
+  if in_force.any(notice => {
+    (notice.cuts_off(diversion) or notice.skips_all_of(diversion))
+      and notice.route == diversion.route
+  }) {
     return []
   }
 

@@ -32,6 +32,14 @@ test "a diversion beyond the end of a shortened line isn't run" {
   expect red_north("Red/N B-E VIA/Blue, Red/N E-G ONLY") == "EFG"
 }
 
+test "a skip of both ends of a diversion takes away its stops" {
+  expect red_north("Red/N B-E VIA/Blue, Red/N B-E SKIP") == "AFG"
+  expect red_north("Red/N B-E VIA/Blue, Red/N A-G SKIP") == ""
+  expect red_north("Red/N B-E VIA/Blue, Red/N E-G VIA/Pink, Red/N A-F SKIP") == "XG"
+  expect red_north("Red/N B-E VIA/Blue, Red/N A-D SKIP, Red/N C-G SKIP") == "XY"
+  expect red_north("Red/N B-E VIA/Blue, Red/S G-A SKIP") == "ABXYEFG"
+}
+
 test "diverted trains pass what the borrowed track skips between the junctions" {
   expect red_north("Red/N B-E VIA/Blue, Blue/W B-X SKIP") == "ABYEFG"
   expect red_north("Red/N B-E VIA/Blue, Blue/E X SKIP") == "ABXYEFG"
