@@ -191,7 +191,7 @@ Only tested:
   warning where a train calls more than once, the order of sentences and the closing reminder. Also
   that each poster is printed, that nothing is printed twice, that main returns the exit code that
   was chosen, and that periods which look alike are joined. test/rider_test.py reads the printed
-  posters of 300 random weekends, and checks each piece of advice against the best journey and the
+  posters of 350 random weekends, and checks each piece of advice against the best journey and the
   best way on an independent model.
 - That three trains that reverse at each change are enough, unless two diversions cross.
 - Size. Posters for 500 stations, 25 crossing lines of 40 stations, 500 walks and a weekend's 300

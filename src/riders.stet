@@ -79,6 +79,32 @@ pub proof fn nobody_waits_inside_a_skip(skip: Notice, station: Station, in_force
   claim skip.first > 0 or skip.last < route.stations.size - 1
 }
 
+// A train that comes into a station on borrowed track, and leaves on it, can't stop there if that
+// track's own trains are skipping it.
+pub proof fn nobody_waits_on_borrowed_track_that_is_skipped(
+  inward: Notice,
+  outward: Notice,
+  skip: Notice,
+  in_force: [Notice],
+) {
+  spec route = inward.route
+  spec station = route.stations[inward.last]
+
+  require in_force.has(inward), in_force.has(outward), in_force.has(skip)
+  require outward.route == route, outward.first == inward.last
+  require runs_on(skip.route, inward, in_force), runs_on(skip.route, outward, in_force)
+  require skip.change is :skip,
+    any at in skip.first..=skip.last { skip.route.stations[at] == station }
+
+  claim not is_open(station, route, in_force)
+}
+
+spec fn runs_on(host: Route, diversion: Notice, in_force: [Notice]) -> Bool {
+  diversion.change is :via(detour)
+    and detour.host == host
+    and not rules.is_cut_off(diversion, in_force)
+}
+
 // The step's train is confirmed, and stops at both ends even if it's boarded at its last call. Or
 // the step is one of the network's walks.
 spec fn can_take(step: Step, from: Station, network: Network, in_force: [Notice]) -> Bool {

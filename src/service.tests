@@ -46,6 +46,41 @@ test "diverted trains pass what the borrowed track skips between the junctions" 
   expect red_north("Red/N B-E VIA/Blue, Blue/W Y-W ONLY") == "ABXYEFG"
 }
 
+type GreenStop = Int where 0 <= it <= 4
+
+fn between(stations: [Station], from: Station, to: Station) -> [Station] {
+  (some(start), some(end)) = (stations.find(from), stations.find(to))
+    else panic("trains stop where they leave their line, and where they rejoin it")
+  stations[start + 1..end]
+}
+
+// Green meets Red at A, C, E and G, so a diversion along it has to be split at C and E.
+test "however a diversion is split, its trains make the stops that the borrowed line makes" (
+  is_north: Bool,
+  skips: List<(Bool, GreenStop, GreenStop)>,
+) {
+  heading = if is_north { "N" } else { "S" }
+  (red, green) = (town_route("Red/{heading}"), town_route("Green/{heading}"))
+  meetings = green.stations.filter(station => red.stations.has(station))
+  first = each(0..3)
+  last = each(first + 1..4)
+
+  var notices = List<Notice>()
+  for at in first..last {
+    notices.push(all_weekend("Red/{heading} {meetings[at]}-{meetings[at + 1]} VIA/Green"))
+  }
+
+  for (is_same_way, a, b) in skips {
+    route = if is_same_way { green } else { green.reversed() }
+    stretch = "{route.stations[min(a, b)]}-{route.stations[max(a, b)]}"
+    notices.push(all_weekend("Green/{route.heading.letter} {stretch} SKIP"))
+  }
+
+  (from, to) = (meetings[first], meetings[last])
+  expect between(stops(red, notices), from, to)
+    == between(green.stations, from, to).filter(station => stops(green, notices).has(station))
+}
+
 test "the other direction and other lines are left alone" {
   expect red_north(each("Red/S F-B SKIP", "Red/S E-B VIA/Blue", "Green/N C SKIP")) == "ABCDEFG"
 }

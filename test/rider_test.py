@@ -84,6 +84,14 @@ def crossing_notices(rng):
     return all_weekend(rng.sample(codes, 3))
 
 
+def split_notices(rng):
+    """Returns diversions that meet end to end, and skips where they meet."""
+    codes = ["Red/N A-C * VIA/Green", "Red/N C-E * VIA/Green", "Red/N E-G * VIA/Green"]
+    codes += ["Green/S G-E * VIA/Red", "Green/S E-C * VIA/Red", "Green/N C-E * SKIP"]
+    codes += ["Green/S E * SKIP", "Red/S E * SKIP"]
+    return all_weekend(rng.sample(codes, 5))
+
+
 def roundabout_notices():
     """Leaves only a roundabout journey from E to F, where there's nearly always some other way."""
     codes = ["Red/S H-F * VIA/Pink", "Red/S E-B * VIA/Blue", "Red/N A-H * SKIP"]
@@ -97,6 +105,10 @@ def weekends():
         rng = random.Random(seed)
         notices = [random_notice(rng) for _ in range(rng.randint(1, 12))]
         yield notices + (crossing_notices(rng) if seed >= 200 else []), random_walks(rng)
+    for seed in range(300, 350):
+        rng = random.Random(seed)
+        notices = [random_notice(rng) for _ in range(rng.randint(1, 6))]
+        yield notices + split_notices(rng), random_walks(rng)
     yield roundabout_notices(), ()
 
 
@@ -157,6 +169,21 @@ def borrowed_stops(via, own, in_force):
     return [s for s in detour(via) if not is_skipped_by_host(s, via, in_force)]
 
 
+def is_passed_at_split(station, own, in_force):
+    vias = [n for n in own if n.change == "VIA" and is_run(n, own)]
+    for inward, outward in itertools.product(vias, vias):
+        if inward.last == station == outward.first and inward.host == outward.host:
+            if is_skipped_by_host(station, inward, in_force) and is_same_way(inward, outward):
+                seen["passed at a split"] += 1
+                return True
+    return False
+
+
+def is_same_way(a, b):
+    host = LINES[a.host].stations
+    return bool(between(host, a.first, a.last)) == bool(between(host, b.first, b.last))
+
+
 def model_stops(route, in_force):
     """Returns None if the route's notices contradict each other."""
     own = [notice for notice in in_force if route_of(notice) == route]
@@ -165,7 +192,8 @@ def model_stops(route, in_force):
 
     stops = []
     for station in USUAL[route]:
-        if all(station in shorthand.stops(notice, LINES) for notice in own):
+        is_kept = all(station in shorthand.stops(notice, LINES) for notice in own)
+        if is_kept and not is_passed_at_split(station, own, in_force):
             stops.append(station)
         for via in [n for n in own if n.change == "VIA" and n.first == station][:1]:
             stops += borrowed_stops(via, own, in_force)
@@ -482,7 +510,7 @@ def main():
             raise
 
     print(dict(seen))
-    assert len(+seen) == 20, "the weekends no longer exercise every kind of case"
+    assert len(+seen) == 21, "the weekends no longer exercise every kind of case"
 
 
 main()
