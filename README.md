@@ -73,6 +73,10 @@ A train stops at one of its own stations unless a notice for its line and direct
 away. A diversion isn't run if it's beyond the end of a shortened line. Between the junctions,
 diverted trains pass any station that the borrowed line is skipping in the direction that they use.
 
+Where one diversion ends and the next starts, both are run, and both borrow the same direction of the
+same line, trains stay on the borrowed track. So they pass that station too if the borrowed direction
+is skipping it. At any other junction, the borrowed line's skips make no difference.
+
 A skip that includes both ends of a diversion, for the same line and direction, takes away the
 diversion's stops too. That's no clash. A skip that includes only one end leaves them, even if another
 skip includes the other.
@@ -144,7 +148,8 @@ Proved, for all inputs:
   src/rules.stet restates for the proofs. The order of the notices makes no difference to them.
 - **Boarding.** A poster never has a rider board or leave a train at a stop that a notice has taken
   away, on a diversion that isn't run or is inside a skip, or in a direction whose notices clash. A
-  skip of the whole line leaves no stop at all.
+  skip of the whole line leaves no stop at all, and the borrowed line's skip holds where a diversion
+  is split.
 - **Directions.** A notice for one direction never changes the stops of its line's other direction,
   or makes them unconfirmed.
 - **Clashes.** A pair is found just when it's one of the three kinds above and both are in force,

@@ -69,6 +69,9 @@ pub fn Notice.skips_all_of(self, other: Notice) -> Bool {
 // Whether this is a diversion that leaves its line at this position.
 pub fn Notice.diverts_at(self, position: Int) -> Bool { @change is :via(_) and @first == position }
 
+// Whether this is a diversion that runs on this route's track.
+pub fn Notice.borrows(self, host: Route) -> Bool { @change is :via(detour) and detour.host == host }
+
 // Whether this is a diversion that takes trains through the station, on another line's track.
 pub fn Notice.diverts_through(self, station: Station) -> Bool {
   @change is :via(detour) and detour.stations.has(station)

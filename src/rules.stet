@@ -34,8 +34,26 @@ pub spec fn stops_before(end: Int, route: Route, in_force: [Notice]) -> List<Sta
 }
 
 pub spec fn is_kept(position: Int, route: Route, in_force: [Notice]) -> Bool {
-  not any notice in in_force {
+  not is_skipped_at_split(position, route, in_force) and not any notice in in_force {
     notice.route == route and 0 <= position < route.stations.size and notice.removes(position)
+  }
+}
+
+// One diversion ends here and the next starts, both are run, both borrow the same direction of the
+// same line, and that direction skips the station.
+pub spec fn is_skipped_at_split(position: Int, route: Route, in_force: [Notice]) -> Bool {
+  any inward in in_force {
+    inward.route == route
+      and inward.last == position
+      and inward.change is :via(detour)
+      and not is_cut_off(inward, in_force)
+      and is_skipped(route.stations[position], detour.host, in_force)
+      and any outward in in_force {
+        leaves_at(outward, route, position)
+          and outward.change is :via(next)
+          and next.host == detour.host
+          and not is_cut_off(outward, in_force)
+      }
   }
 }
 
@@ -206,8 +224,16 @@ proof fn same_stops_before(end: Int, route: Route, a: [Notice], b: [Notice]) {
   if end > 0 {
     same_stops_before(end - 1, route, a, b)
     same_diverted_stops(end - 1, route, a, b)
+    same_splits(end - 1, route, a, b)
+    same_splits(end - 1, route, b, a)
     prove is_kept(end - 1, route, a) == is_kept(end - 1, route, b)
   }
+}
+
+proof fn same_splits(position: Int, route: Route, a: [Notice], b: [Notice]) {
+  require are_alike(route, a, b)
+
+  claim if is_skipped_at_split(position, route, a) { is_skipped_at_split(position, route, b) }
 }
 
 proof fn same_diverted_stops(position: Int, route: Route, a: [Notice], b: [Notice]) {

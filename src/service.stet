@@ -34,10 +34,12 @@ spec fn never_turns_back(stops: [Station], route: Route) -> Bool {
 pub fn stops(route: Route, in_force: [Notice]) -> List<Station> {
   claim result == rules.stops(route, in_force)
 
-  // Trains stop at one of their own stations unless one of their own notices takes the stop away.
+  // Trains stop at one of their own stations unless one of their own notices takes the stop away,
+  // or they come through it on borrowed track whose own trains skip it.
   claim every position, station in route.stations {
     result.has(station)
-      == not in_force.any(notice => notice.route == route and notice.removes(position))
+      == not (in_force.any(notice => notice.route == route and notice.removes(position))
+        or rules.is_skipped_at_split(position, route, in_force))
   }
 
   // They stop anywhere else only on a diversion that's neither cut off nor inside a skip, where its
@@ -51,15 +53,19 @@ pub fn stops(route: Route, in_force: [Notice]) -> List<Station> {
   claim never_turns_back(result, route)
 
   own = in_force.filter(notice => notice.route == route)
+  splits = skipped_splits(route, in_force)
   var found = List<Station>()
   for position, station in route.stations {
     invariant found == rules.stops_before(position, route, in_force)
     invariant never_turns_back(found, route)
     invariant every at, each_station in route.stations {
-      found.has(each_station) == (at < position and not own.any(notice => notice.removes(at)))
+      found.has(each_station) == (at < position and rules.is_kept(at, route, in_force))
     }
 
-    if not own.any(notice => notice.removes(position)) { found.push(station) }
+    if not splits.has(position) and not own.any(notice => notice.removes(position)) {
+      found.push(station)
+    }
+
     if own.first_where(notice => notice.diverts_at(position)) is some(diversion) {
       found.extend(borrowed_stops(diversion, in_force))
     }
@@ -68,16 +74,41 @@ pub fn stops(route: Route, in_force: [Notice]) -> List<Station> {
   found
 }
 
+// Returns the positions at which trains go from one diversion to the next without leaving the
+// borrowed track, and so pass the station because that track's own trains do.
+fn skipped_splits(route: Route, in_force: [Notice]) -> List<Size> {
+  claim every position in 0..route.stations.size {
+    result.has(position) == rules.is_skipped_at_split(position, route, in_force)
+  }
+
+  running = in_force.filter(notice => notice.route == route and is_run(notice, in_force))
+  running.filter_map(inward => {
+    :via(detour) = inward.change else return none
+    is_split = running.any(outward => outward.first == inward.last and outward.borrows(detour.host))
+    station = route.stations[inward.last]
+    if is_split and in_force.any(notice => notice.skips(detour.host, station)) {
+      inward.last
+    } else {
+      none
+    }
+  })
+}
+
+fn is_run(diversion: Notice, in_force: [Notice]) -> Bool {
+  claim result == (diversion.change is :via(_) and not rules.is_cut_off(diversion, in_force))
+
+  diversion.change is :via(_)
+    and not in_force.any(notice => notice.cuts_off(diversion) and notice.route == diversion.route)
+}
+
 // Returns the stops that a diversion's trains make on the track that they borrow.
 pub fn borrowed_stops(diversion: Notice, in_force: [Notice]) -> List<Station> {
   claim result == rules.borrowed_stops(diversion, in_force)
   claim every stop in result { diversion.diverts_through(stop) }
 
   :via(detour) = diversion.change else return []
-  if in_force.any(notice => {
-    (notice.cuts_off(diversion) or notice.skips_all_of(diversion))
-      and notice.route == diversion.route
-  }) {
+  if not is_run(diversion, in_force) { return [] }
+  if in_force.any(notice => notice.skips_all_of(diversion) and notice.route == diversion.route) {
     return []
   }
 

@@ -46,6 +46,15 @@ test "diverted trains pass what the borrowed track skips between the junctions" 
   expect red_north("Red/N B-E VIA/Blue, Blue/W Y-W ONLY") == "ABXYEFG"
 }
 
+test "trains stop at a junction unless they stay on one borrowed track that skips it" {
+  split = "Red/N A-C VIA/Green, Red/N C-E VIA/Green, Green/N C SKIP"
+  expect red_north(split) == "AZEFG"
+  expect red_north("{split}, Red/N A-C ONLY") == "AC"
+  expect red_north("{split}, Red/N C-G ONLY") == "CZEFG"
+  expect red_north("Red/N B-E VIA/Blue, Red/N E-G VIA/Pink, Blue/W E SKIP, Pink/N E SKIP")
+    == "ABXYEXG"
+}
+
 type GreenStop = Int where 0 <= it <= 4
 
 fn between(stations: [Station], from: Station, to: Station) -> [Station] {
