@@ -27,6 +27,8 @@
 Files and notices:
 
 - A file's lines may end with LF, CR LF, CR or any other Unicode line ending, even a form feed.
+- In comparing names, punctuation is what Unicode calls so, and the \`, ´ and ʼ that people type as
+  apostrophes. Other symbols, such as + and $, tell names apart, and so do accents.
 - A line is one row of stations, with no branches or loops. Give a branch a line of its own.
 - A walk joins two different stations that are named above it, either way, whatever the notices say.
   It takes 1 to 60 whole minutes, written in digits alone. A pair can't be given twice, in either
@@ -82,5 +84,3 @@ Posters:
   same with their destinations in full.
 - A poster that gives a way ends with "Finish your journey before the period ends." One that only
   doubles back has the reminder for doubling back.
-- Posters show stations by name. If two in the network share a name, whatever its case or spacing,
-  each is shown with its code, as in "Western (W2)".

@@ -43,6 +43,11 @@ matters.
 A `walk` says that riders can walk between two stations named above it, either way, in that many
 minutes, from 1 to 60.
 
+Posters show stations by name. Two stations share a name if the names match once case, spaces,
+punctuation and invisible characters are ignored, as "West Gate" and "Westgate" do. Each is then shown
+with its code, as in "Westgate (G2)". Likenesses beyond that aren't caught, such as Turkish dotless i
+or letters of different alphabets.
+
 **A notice** has a line and direction, a stretch, a window and a change.
 
     Red/N MKT-UNI 20270109T1200-20270110T0600 VIA/Blue

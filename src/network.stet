@@ -148,7 +148,24 @@ fn Network.tell_namesakes_apart(edit self) {
 }
 
 // Leaves out the differences in typing that a rider wouldn't notice.
-fn as_read(name: Str) -> Text { unicode.name_key(unicode.words(name).join(" ")) }
+fn as_read(name: Str) -> Text {
+  var kept = ""
+  for c in unicode.nfc(name).chars {
+    if not (c.is_space() or is_punctuation(c) or is_invisible(c)) { kept.push_char(c) }
+  }
+
+  unicode.name_key(kept)
+}
+
+// People also type these three as apostrophes, though Unicode doesn't call them punctuation.
+fn is_punctuation(c: Char) -> Bool {
+  unicode.category(c).label.starts_with("P") or c is '`' | '\u{b4}' | '\u{2bc}'
+}
+
+// U+2800 is the blank Braille pattern.
+fn is_invisible(c: Char) -> Bool {
+  unicode.is_default_ignorable(c) or unicode.category(c) is :format or c == '\u{2800}'
+}
 
 // The shorthand uses punctuation between codes, so a code can't have any.
 fn check_code(record: Record, code: Str) {
