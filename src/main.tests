@@ -210,3 +210,21 @@ test "a stop can't be mistaken for a skipped station of the same name" with scen
       .contains("Then: Western (W2).\n    For Western (W1): ride Red northbound to Western (W2),")
   })
 }
+
+test "every command refuses a network in which a code would give a station another's name"
+    with scenarios {
+  with_examples(() => {
+    stations = "station A Abbey\nstation T1 Airport\nstation M1 Airport (T1)\nstation T2 Airport\n"
+    write_file("network", "{stations}line Red N A T1 M1 T2\n")
+    write_file("notices", "Red/N T1 20270109T0600-20270109T1800 SKIP\n")
+    command = each(
+      "posters network notices --station A",
+      "check network notices",
+      "compare network notices",
+    )
+    expect run_command(command) == CommandResult {
+      exit_code: 2,
+      stderr: "network:3: M1 could be mistaken for T1, which would be shown as Airport (T1)\n",
+    }
+  })
+}
