@@ -64,8 +64,17 @@ pub type Network {
     every station in route.stations { @names.has(station) }
   }
 
+// No two stations are shown under the same name.
+spec fn are_distinct(names: Map<Station, Text>) -> Bool {
+  every a, name in names {
+    every b, other in names { a == b or as_read(name) != as_read(other) }
+  }
+}
+
 // Reads a network file, and fails with the first record that's wrong.
 pub fn Network.parse(file: Str) -> Network {
+  claim if succeeds { are_distinct(result.names) }
+
   var network = Network {}
   for record in records.split(file) {
     words = record.text.words().list()

@@ -98,3 +98,48 @@ test "no space, punctuation or invisible character tells two names apart" {
     }
   }
 }
+
+// Some of these names already end in a code, and `letters` is what a rider takes in.
+table PierName | typed: Str     | letters: Str {
+  bare         | "Pier"         | "pier"
+  bracketed    | "Pier (A)"     | "piera"
+  run_together | "PIERB"        | "pierb"
+  twice        | "Pier (A) (B)" | "pierab"
+  other        | "Zoo"          | "zoo"
+}
+
+data Pier { line_number: Int, code: Text, name: PierName }
+
+test "a network is refused just when a code makes two names match" (names: [PierName?; 5]) {
+  codes = ["B", "A", "C", "AB", "a"]
+  var file = "", piers = List<Pier>()
+  for index, name in names {
+    if name is some(given) {
+      file.add("station {codes[index]} {given.typed}")
+      piers.push(Pier { line_number: index + 1, code: codes[index], name: given })
+    }
+
+    file.add("\n")
+  }
+
+  shown = piers.map(pier => {
+    is_shared = piers.count(other => other.name == pier.name) > 1
+    (is_shared, "{pier.name.letters}{if is_shared { pier.code.lower_ascii() } else { "" }}")
+  })
+
+  coded = shown.filter_map(((is_shared, letters)) => if is_shared { letters } else { none })
+  mistaken = piers.first_where(pier => coded.has(pier.name.letters))
+  _ = Network.parse(file) catch e {
+    if mistaken is some(pier) {
+      expect e.line_number == pier.line_number
+    } else {
+      at = piers.find_where(pier => pier.line_number == e.line_number)
+        else panic("it's a station's")
+      expect shown[at + 1..].has(shown[at])
+    }
+
+    return
+  }
+
+  expect mistaken is none and Set.of(coded).size == coded.size
+}
