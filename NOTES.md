@@ -2,7 +2,11 @@
 
 ## Open questions about the spec
 
-1. **How should a long list be shortened when "all stations" wouldn't be true?** If trains pass Elm
+1. **Should a network be refused when two names still match after both get codes?** Two stations
+   named "Airport" with the codes T1 and t1 would be shown as "Airport (T1)" and "Airport (t1)". Neither
+   matches a written name, but they match each other, against rule 9. So we refuse that network too,
+   at the earlier station's line. A match with a written name is reported first.
+2. **How should a long list be shortened when "all stations" wouldn't be true?** If trains pass Elm
    both ways, then "For all stations from Castle to Junction: ride …" has riders leave a train at Elm,
    against rule 1. Likewise "doubling back will NOT work" or "ask staff" could take in a station that
    riders can get to, against rules 4 and 8. We keep those rules, and such a sentence names every
@@ -21,6 +25,7 @@
    train that's unconfirmed.
 8. If there's a way of at most three trains and two walks, my advice is never a dead end, and no way
    is quicker than the quickest shown.
+9. No two stations are shown under the same name.
 
 ## Other rules
 

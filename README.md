@@ -48,6 +48,10 @@ punctuation and invisible characters are ignored, as "West Gate" and "Westgate" 
 with its code, as in "Westgate (G2)". Likenesses beyond that aren't caught, such as Turkish dotless i
 or letters of different alphabets.
 
+If a name with its code would then match another station's written name, as with two stations named
+"Airport" and a third named "Airport (T1)", every command refuses the network. It reports the line of
+the first such other station.
+
 **A notice** has a line and direction, a stretch, a window and a change.
 
     Red/N MKT-UNI 20270109T1200-20270110T0600 VIA/Blue
@@ -182,6 +186,9 @@ Proved, for all inputs:
 - **Periods.** A poster's periods for a route are in order and don't overlap. What it says of one is
   true for all of it, and at any other time the trains stop here and go on as usual, or usually
   don't come here and still don't. No route that stops at the station is left off.
+- **Names.** No two stations' names match once their codes are added. That's checked each time the
+  network is read, and it's refused if they do. Which names count as matching, which get a code, and
+  that no other network is refused for its names, are only tested.
 - **Reading.** Once the notices file has been split into records, none is dropped, and no notice is
   changed after it's read. A notice that's accepted is for one of the network's routes, and a
   diversion has just the borrowed line's stations between its junctions.

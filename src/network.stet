@@ -1,6 +1,6 @@
 // The stations, lines and walks as they are when nothing has changed.
 import unicode
-import ./records { Record }
+import ./records { BadRecord, Record }
 
 // A station's code, such as MKT.
 pub type Station = Text
@@ -75,11 +75,14 @@ spec fn are_distinct(names: Map<Station, Text>) -> Bool {
 pub fn Network.parse(file: Str) -> Network {
   claim if succeeds { are_distinct(result.names) }
 
-  var network = Network {}
+  var network = Network {}, sources = Map<Station, Record>()
   for record in records.split(file) {
     words = record.text.words().list()
     match words {
-      ["station", code, _, ..] => network.add_station(record, code, words[2..].join(" "))
+      ["station", code, _, ..] => {
+        network.add_station(record, code, words[2..].join(" "))
+        sources[code] = record
+      }
       ["line", line, letter, _, _, ..] => network.add_line(record, line, letter, words[3..])
       ["walk", a, b, minutes] => network.add_walk(record, a, b, minutes)
       else => fail record.refused(
@@ -88,7 +91,7 @@ pub fn Network.parse(file: Str) -> Network {
     }
   }
 
-  network.tell_namesakes_apart()
+  network.tell_namesakes_apart(sources)
   network
 }
 
@@ -148,12 +151,44 @@ fn Network.check_station(self, record: Record, code: Str) {
 }
 
 // Trains may stop at just one of two stations that share a name, so each is shown with its code.
-fn Network.tell_namesakes_apart(edit self) {
-  var counts = Map<Text, Int>()
+// Fails if that would give a station another's name.
+fn Network.tell_namesakes_apart(edit self, sources: Map<Station, Record>) {
+  claim if succeeds { are_distinct(@names) }
+
+  written = copy @names
+  var counts = Map<Text, Int>(), coded = Map<Text, Station>()
   for _, name in @names { counts.increment(as_read(name)) }
   for code, edit name in @names {
-    if counts.get(as_read(name)) != 1 { name.add(" ({code})") }
+    if counts.get(as_read(name)) != 1 {
+      name.add(" ({code})")
+      coded[as_read(name)] = code
+    }
   }
+
+  for code, name in written {
+    if coded.get(as_read(name)) is some(other) { fail @mix_up(code, other, sources) }
+  }
+
+  // Two names that both get codes can still match, as they do if the codes are T1 and t1.
+  var shown = Map<Text, Station>()
+  for code, name in @names {
+    invariant every done, its_name in @names {
+      _rest.has(done) or shown.get(as_read(its_name)) == done
+    }
+
+    if shown.get(as_read(name)) is some(earlier) { fail @mix_up(earlier, code, sources) }
+    shown[as_read(name)] = code
+  }
+}
+
+fn Network.mix_up(
+  self,
+  station: Station,
+  other: Station,
+  sources: Map<Station, Record>,
+) -> BadRecord {
+  source = sources.get(station) else panic("every station comes from a record")
+  source.refused("{station} could be mistaken for {other}, which would be shown as {@name(other)}")
 }
 
 // Leaves out the differences in typing that a rider wouldn't notice.

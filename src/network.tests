@@ -15,14 +15,17 @@ fn refusal(more_records: Str) -> Text {
 }
 
 test refusal {
-  "station A Again"                => "3: there's already a station A"
-  "station C-1 Dock"               => "3: C-1 must be only ASCII letters and digits"
-  "station C Do\u{1b}ck"           => "3: the name has a character that can't be printed"
-  "line Red/2 N A B"               => "3: Red/2 must be only ASCII letters and digits"
-  "line Red Up A B"                => "3: Up isn't N, S, E or W"
-  "line Red N A C"                 => "3: there's no station C above this line"
-  "line Red N A B A"               => "3: A is on the line twice"
-  "line Red N A B\nline Red S B A" => "4: there's already a line Red"
+  "station A Again"                                   => "3: there's already a station A"
+  "station C-1 Dock"                                  => "3: C-1 must be only ASCII letters and digits"
+  "station C Do\u{1b}ck"                              => "3: the name has a character that can't be printed"
+  "station C Zoo\nstation D zoo c\nstation E Zoo (B)" => "4: D could be mistaken for C, which would be shown as Zoo (C)"
+  "station b Zoo"                                     => "2: B could be mistaken for b, which would be shown as Zoo (b)"
+  "station C Zoo (B)"                                 => "accepted"
+  "line Red/2 N A B"                                  => "3: Red/2 must be only ASCII letters and digits"
+  "line Red Up A B"                                   => "3: Up isn't N, S, E or W"
+  "line Red N A C"                                    => "3: there's no station C above this line"
+  "line Red N A B A"                                  => "3: A is on the line twice"
+  "line Red N A B\nline Red S B A"                    => "4: there's already a line Red"
 }
 
 test "a walk takes from 1 to 60 minutes" {
