@@ -30,6 +30,41 @@ test "compare exits with 1 if the readers disagree" with scenarios {
   })
 }
 
+test "compare exits with 2 if both readers refuse a notice" with scenarios {
+  with_examples(() => {
+    expect run_command("compare network network") == CommandResult {
+      exit_code: 2,
+      stdout: "The readers agree on 21 of 21 notices.\nBoth refused 21 of them.\n",
+    }
+
+    stations = "ABCDEXY".chars.map(letter => "station {letter} {letter}\n").join("")
+    write_file("network", "{stations}line Red N A B C D E\nline Blue N A X C Y E\n")
+    expect run_command("compare network network") == CommandResult {
+      exit_code: 2,
+      stdout: "The readers agree on 9 of 9 notices.\nBoth refused 9 of them.\n",
+    }
+
+    write_file(
+      "notices",
+      """
+        # The second has no such station.
+        Red/N B 20270109T0600-20270109T1800 SKIP
+
+        Red/N Q 20270109T0600-20270109T1800 SKIP
+        Red/N A-C 20270109T0600-20270109T1800 VIA/Blue
+        """,
+    )
+    expect run_command("compare network notices") == CommandResult {
+      exit_code: 2,
+      stdout: "The readers agree on 3 of 3 notices.\nBoth refused 1 of them.\n",
+    }
+
+    write_file("notices", "nonsense\n".repeat(1200))
+    expect run_command("compare network notices").stdout
+      == "The readers agree on 1,200 of 1,200 notices.\nBoth refused 1,200 of them.\n"
+  })
+}
+
 test "a wrong command line exits with 2" with scenarios {
   with_examples(() => {
     expect run_command(each("", "print", "check network")).exit_code == 2
