@@ -38,7 +38,7 @@ fn old_lines(network: Network) -> List<OldLine> {
   })
 }
 
-fn read_alone(source: Record, network: Network) -> Reading? {
+pub fn read_alone(source: Record, network: Network) -> Reading? {
   notice = read_notice(source, network) catch _ { return none }
   Reading {
     line: notice.route.line,

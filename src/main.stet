@@ -9,6 +9,7 @@ import ./district
 import ./layout
 import ./network { Network, Station }
 import ./notice { Notice }
+import ./old_reader { OldReader }
 import ./poster
 import ./reader { read_notice }
 import ./records { BadRecord }
@@ -180,6 +181,17 @@ fn check_notices(network: Network, notices_file: cli.File) -> u8 {
 }
 
 fn compare_readers(network: Network, notices_file: cli.File) -> u8 {
+  // It gives the all-clear only if both readers read every notice, and read it alike.
+  claim if succeeds and result == 0 {
+    any records.split(_) returned sources {
+      any OldReader.read_each(codes, _) returned old_readings {
+        codes == sources.map(source => source.text) and every at, source in sources {
+          old_readings[at] is not none and old_readings[at] == compare.read_alone(source, network)
+        }
+      }
+    }
+  }
+
   sources = records.split(read_file(notices_file))
   found = compare.disagreements(sources, network)
   for disagreement in found { print(disagreement.in_words()) }

@@ -1,7 +1,7 @@
 // These tests run the real main on a simulated machine.
 import server/scenarios { CommandResult, run_command, write_file }
-import ./old_reader { OldReader }
-import ./samples { weekend }
+import ./old_reader { OldReader, Reading }
+import ./samples { saturday, weekend }
 
 const example_network: [u8] = embed "../examples/network.txt"
 const example_notices: [u8] = embed "../examples/notices.txt"
@@ -62,6 +62,44 @@ test "compare exits with 2 if both readers refuse a notice" with scenarios {
     write_file("notices", "nonsense\n".repeat(1200))
     expect run_command("compare network notices").stdout
       == "The readers agree on 1,200 of 1,200 notices.\nBoth refused 1,200 of them.\n"
+  })
+}
+
+table Outcome      | stretch: Str | old_stops: Str {
+  read_alike       | "OLD-AIR"    | "HBR"
+  read_differently | "OLD-AIR"    | "ZOO"
+  only_old_refuses | "OLD-AIR"    | ""
+  only_new_refuses | "MOON"       | "HBR"
+  both_refuse      | "MOON"       | ""
+}
+
+test "compare's counts and exit code follow from what each reader makes of each notice" (
+  outcomes: List<Outcome>,
+) with scenarios {
+  OldReader.read_each.answer_next(outcomes.map(outcome => {
+    if outcome.old_stops.is_empty() { return none }
+    Reading {
+      line: "Red",
+      heading: "N",
+      start: saturday(6),
+      end: saturday(18),
+      stops: [outcome.old_stops],
+    }
+  }))
+
+  refused = outcomes.count(outcome => outcome is :both_refuse)
+  agreed = refused + outcomes.count(outcome => outcome is :read_alike)
+  var ending = "The readers agree on {agreed.with_commas()} of {outcomes.size.with_noun("notice", "notices")}.\n"
+  if refused > 0 {
+    ending.add("Both refused {refused.with_commas()} of them.\n")
+  }
+
+  with_examples(() => {
+    codes = outcomes.map(outcome => "Red/N {outcome.stretch} 20270109T0600-20270109T1800 SKIP\n")
+    write_file("notices", codes.join(""))
+    run = run_command("compare network notices")
+    expect run.stdout.ends_with(ending) and run.stdout.count("disagree") == outcomes.size - agreed
+    expect run.exit_code == if agreed < outcomes.size { 1 } else if refused > 0 { 2 } else { 0 }
   })
 }
 
