@@ -26,6 +26,7 @@
 8. If there's a way of at most three trains and two walks, my advice is never a dead end, and no way
    is quicker than the quickest shown.
 9. No two stations are shown under the same name.
+10. `compare` exits with 0 only if both readers read every notice, and read it alike.
 
 ## Other rules
 

@@ -20,7 +20,8 @@ main.foreign beside the program, since that holds the Python code.
 - `posters` prints every station's poster, or just one, such as [Old Town's](examples/old-town.txt).
 - `check` prints each pair of contradictory notices, with the period in which they clash.
 - `compare` gives each notice on its own to this program and to the Python reader, and prints any
-  that they read differently. If both refuse a notice, they agree on it.
+  that they read differently. If both refuse a notice, they agree on it, but it says how many they
+  both refused, and exits with 2, or with 1 if there's also a disagreement.
 
 The exit code is 1 for a clash or a disagreement, 2 for bad input, and 3 if output was lost. After a
 clash, `posters` reports it on standard error and still prints the posters, which show that direction
@@ -194,6 +195,9 @@ Proved, for all inputs:
   diversion has just the borrowed line's stations between its junctions.
 - **A notice on its own** gives the same stops as the Python reader's rules, which were copied by
   hand into a claim in src/service.stet.
+- **Comparing.** `compare` exits with 0 only if both readers read every record of the notices file,
+  and give it the same line, direction, window and stops. Its counts and its other exit codes are
+  only tested, as is that it does exit with 0 then.
 
 Only tested:
 

@@ -9,18 +9,37 @@ import ./window { moment_in_words }
 // A reading is none if that reader refused the notice.
 pub data Disagreement { source: Record, old_reading: Reading?, new_reading: Reading? }
 
-pub fn disagreements(sources: [Record], network: Network) -> List<Disagreement> {
-  old_readings = OldReader.read_each(sources.map(source => source.text), old_lines(network))
-  var found = List<Disagreement>()
-  for index, source in sources {
-    old_reading = old_readings[index]
-    new_reading = read_alone(source, network)
-    if old_reading != new_reading {
-      found.push(Disagreement { source, old_reading, new_reading })
+// Readers that both refuse a notice agree on it, but it's counted.
+pub data Comparison { disagreements: List<Disagreement>, refused_by_both: Size }
+
+pub fn of(sources: [Record], network: Network) -> Comparison {
+  claim if result.disagreements.is_empty() and result.refused_by_both == 0 {
+    any OldReader.read_each(codes, _) returned old_readings {
+      codes == sources.map(source => source.text) and every at, source in sources {
+        old_readings[at] is not none and old_readings[at] == read_alone(source, network)
+      }
     }
   }
 
-  found
+  old_readings = OldReader.read_each(sources.map(source => source.text), old_lines(network))
+  var disagreements = List<Disagreement>(), refused_by_both = 0
+  for index, source in sources {
+    invariant if disagreements.is_empty() and refused_by_both == 0 {
+      every at in 0..index {
+        old_readings[at] is not none and old_readings[at] == read_alone(sources[at], network)
+      }
+    }
+
+    old_reading = old_readings[index]
+    new_reading = read_alone(source, network)
+    if old_reading != new_reading {
+      disagreements.push(Disagreement { source, old_reading, new_reading })
+    } else if old_reading is none {
+      refused_by_both += 1
+    }
+  }
+
+  Comparison { disagreements, refused_by_both }
 }
 
 pub fn Disagreement.in_words(self) -> Text {

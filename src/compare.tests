@@ -2,7 +2,7 @@
 import ./samples { town, weekend }
 
 fn compare_codes(codes: [Text]) -> List<Disagreement> {
-  disagreements(codes.map(text => Record { line_number: 1, text }), town())
+  of(codes.map(text => Record { line_number: 1, text }), town()).disagreements
 }
 
 test "the readers agree on every route, stretch and change in the town" {

@@ -4,7 +4,7 @@
 import cli
 import io
 import ./clash
-import ./compare
+import ./compare { Comparison }
 import ./district
 import ./layout
 import ./network { Network, Station }
@@ -193,12 +193,17 @@ fn compare_readers(network: Network, notices_file: cli.File) -> u8 {
   }
 
   sources = records.split(read_file(notices_file))
-  found = compare.disagreements(sources, network)
-  for disagreement in found { print(disagreement.in_words()) }
+  Comparison { disagreements, refused_by_both } = compare.of(sources, network)
+  for disagreement in disagreements { print(disagreement.in_words()) }
   print(
-    "The readers agree on {(sources.size - found.size).with_commas()} of {sources.size.with_noun("notice", "notices")}."
+    "The readers agree on {(sources.size - disagreements.size).with_commas()} of {sources.size.with_noun("notice", "notices")}."
   )
-  if found.is_empty() { all_is_well } else { needs_attention }
+  if refused_by_both > 0 {
+    print("Both refused {refused_by_both.with_commas()} of them.")
+  }
+
+  if not disagreements.is_empty() { return needs_attention }
+  if refused_by_both > 0 { bad_input } else { all_is_well }
 }
 
 fn run(command: Command) -> u8 {
