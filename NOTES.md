@@ -6,11 +6,6 @@
    named "Airport" with the codes T1 and t1 would be shown as "Airport (T1)" and "Airport (t1)". Neither
    matches a written name, but they match each other, against rule 9. So we refuse that network too,
    at the earlier station's line. A match with a written name is reported first.
-2. **How should a long list be shortened when "all stations" wouldn't be true?** If trains pass Elm
-   both ways, then "For all stations from Castle to Junction: ride …" has riders leave a train at Elm,
-   against rule 1. Likewise "doubling back will NOT work" or "ask staff" could take in a station that
-   riders can get to, against rules 4 and 8. We keep those rules, and such a sentence names every
-   destination. Would "all stations from Castle to Junction except Elm" be better?
 
 ## Rules that must always hold
 
@@ -24,7 +19,8 @@
 7. Every way on a poster works, step by step, for the whole of its period, and never relies on a
    train that's unconfirmed.
 8. If there's a way of at most three trains and two walks, my advice is never a dead end, and no way
-   is quicker than the quickest shown.
+   is quicker than the quickest shown. The exception is an unconfirmed direction, whose riders are
+   only told to ask staff.
 9. No two stations are shown under the same name.
 10. `compare` exits with 0 only if both readers read every notice, and read it alike.
 
@@ -85,7 +81,8 @@ Posters:
   its last. That means the line's own stations, and not those on a diversion.
 - If that would take in a station that isn't one of its destinations, the sentence is only shortened
   if it gives a way that gets riders there too, for the whole period, and that station has its own
-  "For" sentence. Otherwise it names every destination.
+  "For" sentence. Otherwise it names every destination. It never says "except", which hurried riders
+  could miss.
 - A period ends when any line's notice changes what it says. Neighbors are joined if they read the
   same with their destinations in full.
 - A poster that gives a way ends with "Finish your journey before the period ends." One that only

@@ -29,11 +29,12 @@ as not confirmed while the clash lasts. If any notice can't be read, it prints n
 
 ## The files
 
-Both have a record on each line. Blank lines and lines that start with `#` are ignored.
+Both have a record on each line. Blank lines and lines that start with `#` are ignored. An empty
+notices file means that there are no changes.
 
 **The network** names its stations, and then lists each line's stations in one direction: N, S, E or
 W. Trains also run the opposite way. Codes and line names are ASCII letters and digits, and case
-matters.
+matters. A station's name is the rest of its line, so a `#` or a comma in it is printed.
 
     station HBR Harbor
     station OLD Old Town
@@ -65,6 +66,9 @@ start but not its end. A change to both directions takes two notices.
 | `SKIP` | Pass every station of the stretch, which may be just one, as in `OLD`. |
 | `ONLY` | Run on the stretch and nowhere else. It must be shorter than the line. |
 | `VIA/Blue` | Leave their line at the stretch's start, make Blue's stops, and rejoin at its end. Both ends must be on both lines. If Blue meets their line in between, write two diversions. |
+
+A line that runs in two parts can't be written. Two shortenings would clash, and a skip of the middle
+shows trains running through it.
 
 To write a notice from Python, run this in the folder python/:
 

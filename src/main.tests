@@ -301,3 +301,13 @@ test "every command refuses a network in which a code would give a station anoth
     }
   })
 }
+
+test "an empty notices file means no changes, and a name is printed whole" with scenarios {
+  with_examples(() => {
+    write_file("network", "station A Park, North # 2\nstation Z Zoo\nline Red N A Z")
+    write_file("notices", "")
+    run = run_command("posters network notices --station A")
+    expect run.exit_code == 0 and run.stdout.contains("Service at Park, North # 2\n")
+    expect run.stdout.count("No changes: ") == 2
+  })
+}
