@@ -225,15 +225,13 @@ proof fn same_stops_before(end: Int, route: Route, a: [Notice], b: [Notice]) {
     same_stops_before(end - 1, route, a, b)
     same_diverted_stops(end - 1, route, a, b)
     same_splits(end - 1, route, a, b)
-    same_splits(end - 1, route, b, a)
-    prove is_kept(end - 1, route, a) == is_kept(end - 1, route, b)
   }
 }
 
 proof fn same_splits(position: Int, route: Route, a: [Notice], b: [Notice]) {
   require are_alike(route, a, b)
 
-  claim if is_skipped_at_split(position, route, a) { is_skipped_at_split(position, route, b) }
+  claim is_skipped_at_split(position, route, a) == is_skipped_at_split(position, route, b)
 }
 
 proof fn same_diverted_stops(position: Int, route: Route, a: [Notice], b: [Notice]) {
