@@ -3,9 +3,9 @@
 ## Open questions about the spec
 
 1. **Should a network be refused when two names still match after both get codes?** Two stations
-   named "Airport" with the codes T1 and t1 would be shown as "Airport (T1)" and "Airport (t1)". Neither
-   matches a written name, but they match each other, against rule 9. So we refuse that network too,
-   at the earlier station's line. A match with a written name is reported first.
+   named "Airport" with the codes T1 and t1 would be shown as "Airport (T1)" and "Airport (t1)".
+   Neither matches a written name, but they match each other, against rule 9. So we refuse that
+   network too, at the earlier station's line. A match with a written name is reported first.
 
 ## Rules that must always hold
 

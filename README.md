@@ -46,9 +46,9 @@ A `walk` says that riders can walk between two stations named above it, either w
 minutes, from 1 to 60.
 
 Posters show stations by name. Two stations share a name if the names match once case, spaces,
-punctuation and invisible characters are ignored, as "West Gate" and "Westgate" do. Each is then shown
-with its code, as in "Westgate (G2)". Likenesses beyond that aren't caught, such as Turkish dotless i
-or letters of different alphabets.
+punctuation and invisible characters are ignored, as "West Gate" and "Westgate" do. Each is then
+shown with its code, as in "Westgate (G2)". Likenesses beyond that aren't caught, such as Turkish
+dotless i or letters of different alphabets.
 
 If a name with its code would then match another station's written name, as with two stations named
 "Airport" and a third named "Airport (T1)", every command refuses the network. It reports the line of
@@ -84,16 +84,17 @@ print(write(Notice("Red", "N", "OLD", "OLD", start, end, "SKIP"), lines))
 ## How notices combine
 
 A train stops at one of its own stations unless a notice for its line and direction takes the stop
-away. A diversion isn't run if it's beyond the end of a shortened line. Between the junctions,
-diverted trains pass any station that the borrowed line is skipping in the direction that they use.
+away, or a split diversion does, as below. A diversion isn't run if it's beyond the end of a
+shortened line. Between the junctions, diverted trains pass any station that the borrowed line is
+skipping in the direction that they use.
 
 Where one diversion ends and the next starts, both are run, and both borrow the same direction of the
 same line, trains stay on the borrowed track. So they pass that station too if the borrowed direction
 is skipping it. At any other junction, the borrowed line's skips make no difference.
 
 A skip that includes both ends of a diversion, for the same line and direction, takes away the
-diversion's stops too. That's no clash. A skip that includes only one end leaves them, even if another
-skip includes the other.
+diversion's stops too. That's no clash. A skip that includes only one end leaves them, even if
+another skip includes the other.
 
 **Shortening a borrowed line doesn't shut its stations to diverted trains.** If such a station is
 really shut, write a `SKIP` for it on the borrowed line too, or posters will show those trains
@@ -199,9 +200,9 @@ Proved, for all inputs:
   diversion has just the borrowed line's stations between its junctions.
 - **A notice on its own** gives the same stops as the Python reader's rules, which were copied by
   hand into a claim in src/service.stet.
-- **Comparing.** `compare` exits with 0 only if both readers read every record of the notices file,
-  and give it the same line, direction, window and stops. Its counts and its other exit codes are
-  only tested, as is that it does exit with 0 then.
+- **Comparing.** `compare` chooses exit code 0 only if both readers give a reading of every record,
+  and the two are equal. That it does choose 0 then is only tested, as are its counts, its other
+  exit codes, and putting a notice's line, direction, window and stops into its reading.
 
 Only tested:
 
