@@ -1,10 +1,10 @@
 import ./reader { read_notice }
 import ./records
-import ./samples { saturday }
+import ./samples { lettered_stations, saturday }
 
 // A walk connects Red to Blue, Green is on an island, and nothing serves Z.
 fn islands() -> Network {
-  stations = "ABCDEFGHZ".chars.map(letter => "station {letter} {letter}\n").join("")
+  stations = lettered_stations("ABCDEFGHZ")
   Network.parse(
     "{stations}line Red N A B C\nline Blue N D E\nline Green N F G\nwalk D C 3\nwalk G H 5"
   )

@@ -1,6 +1,7 @@
 // Posters whose sentences have four or more destinations.
 import server/scenarios { CommandResult, run_command, write_file }
 import ./main
+import ./samples { lettered_stations }
 
 const gold = """
   station A Abbey
@@ -351,7 +352,7 @@ test "a range isn't affected by a skip just outside its period" with scenarios {
 test "periods stay apart if only their lists in full would differ" with scenarios {
   scenarios.run(main.main, autostart: false, () => {
     // Gray takes 17 minutes to Dale. Doubling back takes 18, and then 16 once it passes Q.
-    stations = "QXYZ".chars.map(letter => "station {letter} {letter}\n").join("")
+    stations = lettered_stations("QXYZ")
     page = poster_at_bridge("{stations}line Pink E A Q C\nline Gray E B X Y Z C E D F G", [
       "Gold/E A-C * VIA/Pink",
       "Pink/E Q 20270109T1200-20270109T1800 SKIP",

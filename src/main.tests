@@ -1,7 +1,7 @@
 // These tests run the real main on a simulated machine.
 import server/scenarios { CommandResult, run_command, write_file }
 import ./old_reader { OldReader, Reading }
-import ./samples { saturday, weekend }
+import ./samples { lettered_stations, saturday, weekend }
 
 const example_network: [u8] = embed "../examples/network.txt"
 const example_notices: [u8] = embed "../examples/notices.txt"
@@ -37,7 +37,7 @@ test "compare exits with 2 if both readers refuse a notice" with scenarios {
       stdout: "The readers agree on 21 of 21 notices.\nBoth refused 21 of them.\n",
     }
 
-    stations = "ABCDEXY".chars.map(letter => "station {letter} {letter}\n").join("")
+    stations = lettered_stations("ABCDEXY")
     write_file("network", "{stations}line Red N A B C D E\nline Blue N A X C Y E\n")
     expect run_command("compare network network") == CommandResult {
       exit_code: 2,
@@ -204,7 +204,7 @@ test "a station that's on no line still has a poster" with scenarios {
 
 test "where two diversions cross, a rider is told to take the other direction" with scenarios {
   with_examples(() => {
-    stations = "ABCDX".chars.map(letter => "station {letter} {letter}\n").join("")
+    stations = lettered_stations("ABCDX")
     write_file("network", "{stations}line Red N A B C D\nline Blue N A X C\nline Pink N C X D")
     write_file("notices", "Red/N A-C {weekend} VIA/Blue\nRed/S D-C {weekend} VIA/Pink")
     expect run_command("posters network notices --station X").stdout
@@ -223,7 +223,7 @@ test "a file whose lines end with CR alone gives the same poster" with scenarios
 // Blue and Pink cross at X, so diverted Red trains can come to it from either end of their line.
 // Their own trains stop only at X, so they give riders no other way.
 fn poster_at_crossing(station: Str, notices: [Str]) -> Text {
-  stations = "ABCDEX".chars.map(letter => "station {letter} {letter}\n").join("")
+  stations = lettered_stations("ABCDEX")
   write_file("network", "{stations}line Red N A B C D E\nline Blue N A X B\nline Pink N D X E")
   closures = [
     "Blue/N A", "Blue/N B", "Blue/S A", "Blue/S B", "Pink/N D", "Pink/N E", "Pink/S D", "Pink/S E",

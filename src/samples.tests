@@ -7,10 +7,15 @@ import ./records { Record }
 import ./transit { Step, Transit }
 import ./window { Window }
 
+// Returns the network records for stations whose code and name are one letter.
+pub fn lettered_stations(letters: Str) -> Text {
+  letters.chars.map(letter => "station {letter} {letter}\n").join("")
+}
+
 // Each station is a letter. Blue runs the other way round from Red, and Green is an express.
 // Pink crosses Blue at X.
 pub fn town() -> Network {
-  stations = "ABCDEFGWXYZ".chars.map(letter => "station {letter} Stop {letter}\n").join("")
+  stations = lettered_stations("ABCDEFGWXYZ")
   Network.parse(
     "{stations}line Red N A B C D E F G\nline Blue E W E Y X B\nline Green N A C Z E G\nline Pink S G X E"
   )
