@@ -109,17 +109,6 @@ test "a wrong command line exits with 2" with scenarios {
   })
 }
 
-test "a missing or faulty file is reported" with scenarios {
-  with_examples(() => {
-    expect run_command("compare network lost")
-      == CommandResult { exit_code: 2, stderr: "weekend: lost: no such file or folder\n" }
-
-    write_file("network", "\nline Red N A B")
-    expect run_command("compare network notices")
-      == CommandResult { exit_code: 2, stderr: "network:2: there's no station A above this line\n" }
-  })
-}
-
 const clashing_notices = """
   Red/N HBR-MUS 20270109T0600-20270109T1800 ONLY
   Red/S MUS 20270109T0600-20270109T1800 SKIP
@@ -141,16 +130,6 @@ test "check reports contradictory notices together, with their period" with scen
     write_file("notices", clashing_notices)
     expect run_command("check network notices")
       == CommandResult { exit_code: 1, stdout: clash_report }
-  })
-}
-
-test "every unreadable notice is reported" with scenarios {
-  with_examples(() => {
-    write_file("notices", "Pink/N a b c\n{clashing_notices}\nRed/E a b c")
-    expect run_command("check network notices") == CommandResult {
-      exit_code: 2,
-      stderr: "notices:1: there's no line Pink\nnotices:5: Red has no direction E\n",
-    }
   })
 }
 
@@ -185,14 +164,6 @@ test "posters reports a clash, and promises nothing of the trains that it affect
   })
 }
 
-test "no poster is printed if a notice can't be read" with scenarios {
-  with_examples(() => {
-    write_file("notices", "Pink/N a b c")
-    expect run_command("posters network notices")
-      == CommandResult { exit_code: 2, stderr: "notices:1: there's no line Pink\n" }
-  })
-}
-
 test "a station that's on no line still has a poster" with scenarios {
   with_examples(() => {
     write_file("network", "station NEW Newton")
@@ -209,14 +180,6 @@ test "where two diversions cross, a rider is told to take the other direction" w
     write_file("notices", "Red/N A-C {weekend} VIA/Blue\nRed/S D-C {weekend} VIA/Pink")
     expect run_command("posters network notices --station X").stdout
       .contains("Trains stop here. Then: C, D.\n    For B: take Red southbound.\n")
-  })
-}
-
-test "a file whose lines end with CR alone gives the same poster" with scenarios {
-  with_examples(() => {
-    write_file("notices", example_notices.replace("\n", "\r"))
-    expect run_command("posters network notices --station OLD")
-      == CommandResult { stdout: old_town_poster }
   })
 }
 
@@ -269,45 +232,5 @@ test "a rider is warned where a train may have already made its next stops" with
       "Red/N D-E * VIA/Pink",
       "Red/N E * SKIP",
     ]).contains("The last time, it makes NO more stops.\n")
-  })
-}
-
-test "a stop can't be mistaken for a skipped station of the same name" with scenarios {
-  with_examples(() => {
-    write_file(
-      "network",
-      "station A Loop\nstation W1 Western\nstation W2 Western\nline Red N A W1 W2",
-    )
-    write_file("notices", "Red/N W1 {weekend} SKIP")
-    expect run_command("posters network notices --station A").stdout
-      .contains("Then: Western (W2).\n    For Western (W1): ride Red northbound to Western (W2),")
-  })
-}
-
-test "every command refuses a network in which a code would give a station another's name"
-    with scenarios {
-  with_examples(() => {
-    stations = "station A Abbey\nstation T1 Airport\nstation M1 Airport (T1)\nstation T2 Airport\n"
-    write_file("network", "{stations}line Red N A T1 M1 T2\n")
-    write_file("notices", "Red/N T1 20270109T0600-20270109T1800 SKIP\n")
-    command = each(
-      "posters network notices --station A",
-      "check network notices",
-      "compare network notices",
-    )
-    expect run_command(command) == CommandResult {
-      exit_code: 2,
-      stderr: "network:3: M1 could be mistaken for T1, which would be shown as Airport (T1)\n",
-    }
-  })
-}
-
-test "an empty notices file means no changes, and a name is printed whole" with scenarios {
-  with_examples(() => {
-    write_file("network", "station A Park, North # 2\nstation Z Zoo\nline Red N A Z")
-    write_file("notices", "")
-    run = run_command("posters network notices --station A")
-    expect run.exit_code == 0 and run.stdout.contains("Service at Park, North # 2\n")
-    expect run.stdout.count("No changes: ") == 2
   })
 }

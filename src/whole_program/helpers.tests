@@ -4,6 +4,8 @@ import server/scenarios { CommandResult, run_command }
 import /src/main
 
 pub const example_network: Str = embed "../../examples/network.txt"
+pub const example_notices: Str = embed "../../examples/notices.txt"
+pub const old_town_poster: Str = embed "../../examples/old-town.txt"
 
 // The example's stations and lines, for a test that gives its own walks or has none.
 pub fn city_without_walks() -> Text {
