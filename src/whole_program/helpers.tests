@@ -28,3 +28,10 @@ pub fn run_on(network: Str, notices: Str, command: Str) -> CommandResult {
 pub fn poster_at(station: Str, network: Str, notices: Str) -> CommandResult {
   run_on(network, notices, "posters network notices --station {station}")
 }
+
+// Returns the station's poster with each sentence on one row, so that a test can look for one.
+// A * in a notice stands for Saturday from 06:00 to 18:00.
+pub fn sentences_at(station: Str, network: Str, notices: [Str]) -> Text {
+  codes = notices.join("\n").replace("*", "20270109T0600-20270109T1800")
+  poster_at(station, network, codes).stdout.replace("\n      ", " ")
+}
