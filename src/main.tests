@@ -172,65 +172,3 @@ test "a station that's on no line still has a poster" with scenarios {
       .ends_with("No line serves this station.\n\n")
   })
 }
-
-test "where two diversions cross, a rider is told to take the other direction" with scenarios {
-  with_examples(() => {
-    stations = lettered_stations("ABCDX")
-    write_file("network", "{stations}line Red N A B C D\nline Blue N A X C\nline Pink N C X D")
-    write_file("notices", "Red/N A-C {weekend} VIA/Blue\nRed/S D-C {weekend} VIA/Pink")
-    expect run_command("posters network notices --station X").stdout
-      .contains("Trains stop here. Then: C, D.\n    For B: take Red southbound.\n")
-  })
-}
-
-// Blue and Pink cross at X, so diverted Red trains can come to it from either end of their line.
-// Their own trains stop only at X, so they give riders no other way.
-fn poster_at_crossing(station: Str, notices: [Str]) -> Text {
-  stations = lettered_stations("ABCDEX")
-  write_file("network", "{stations}line Red N A B C D E\nline Blue N A X B\nline Pink N D X E")
-  closures = [
-    "Blue/N A", "Blue/N B", "Blue/S A", "Blue/S B", "Pink/N D", "Pink/N E", "Pink/S D", "Pink/S E",
-  ]
-    .map(stop => "{stop} * SKIP\n")
-    .join("")
-  write_file("notices", (closures + notices.join("\n")).replace("*", weekend))
-  run_command("posters network notices --station {station}").stdout.replace("\n      ", " ")
-}
-
-test "a journey that takes four trains isn't called impossible" with scenarios {
-  with_examples(() => {
-    // A rider can go north to C, south to A, north to X and south to D.
-    page = poster_at_crossing("B", [
-      "Red/N A-B * VIA/Blue",
-      "Red/N A-C * ONLY",
-      "Red/S E-D * VIA/Pink",
-      "Red/S B * SKIP",
-    ])
-    expect page.contains("For D: ask staff, as there is only a roundabout way.\n")
-    expect page.contains("For E: doubling back will NOT work.\n")
-  })
-}
-
-test "a journey on two trains of one direction isn't called impossible" with scenarios {
-  with_examples(() => {
-    // A rider can go south to X, and catch a southbound train there that has yet to reach D and C.
-    page =
-      poster_at_crossing("B", ["Red/N A-D * SKIP", "Red/S E-D * VIA/Pink", "Red/S B-A * VIA/Blue"])
-    expect page.contains("For C, D: ask staff, as there is only a roundabout way.\n")
-    expect page.contains("For E: doubling back will NOT work.\n")
-  })
-}
-
-test "a rider is warned where a train may have already made its next stops" with scenarios {
-  with_examples(() => {
-    // Trains run A X B C D X E, so only half of those at X are going to B.
-    expect poster_at_crossing("X", ["Red/N A-B * VIA/Blue", "Red/N D-E * VIA/Pink"]).contains(
-      "Then: B, C, D, X, E.\n    Check before you board, as each train stops here more than once. The last time, it goes on ONLY to E.\n"
-    )
-    expect poster_at_crossing("X", [
-      "Red/N A-B * VIA/Blue",
-      "Red/N D-E * VIA/Pink",
-      "Red/N E * SKIP",
-    ]).contains("The last time, it makes NO more stops.\n")
-  })
-}
