@@ -24,40 +24,26 @@ const closures: List<Str> = [
 
 test "a journey that takes four trains isn't called impossible" {
   // A rider can go north to C, south to A, north to X and south to D.
-  page = sentences_at(
-    "B",
-    crossing_lines(),
-    closures
-      + ["Red/N A-B * VIA/Blue", "Red/N A-C * ONLY", "Red/S E-D * VIA/Pink", "Red/S B * SKIP"],
-  )
+  notices = ["Red/N A-B * VIA/Blue", "Red/N A-C * ONLY", "Red/S E-D * VIA/Pink", "Red/S B * SKIP"]
+  page = sentences_at("B", crossing_lines(), closures + notices)
   expect page.contains("For D: ask staff, as there is only a roundabout way.\n")
   expect page.contains("For E: doubling back will NOT work.\n")
 }
 
 test "a journey on two trains of one direction isn't called impossible" {
   // A rider can go south to X, and catch a southbound train there that has yet to reach D and C.
-  page = sentences_at(
-    "B",
-    crossing_lines(),
-    closures + ["Red/N A-D * SKIP", "Red/S E-D * VIA/Pink", "Red/S B-A * VIA/Blue"],
-  )
+  notices = ["Red/N A-D * SKIP", "Red/S E-D * VIA/Pink", "Red/S B-A * VIA/Blue"]
+  page = sentences_at("B", crossing_lines(), closures + notices)
   expect page.contains("For C, D: ask staff, as there is only a roundabout way.\n")
   expect page.contains("For E: doubling back will NOT work.\n")
 }
 
 test "a rider is warned where a train may have already made its next stops" {
   // Trains run A X B C D X E, so only half of those at X are going to B.
-  expect sentences_at(
-    "X",
-    crossing_lines(),
-    closures + ["Red/N A-B * VIA/Blue", "Red/N D-E * VIA/Pink"],
+  notices = closures + ["Red/N A-B * VIA/Blue", "Red/N D-E * VIA/Pink"]
+  expect sentences_at("X", crossing_lines(), notices).contains(
+    "Then: B, C, D, X, E.\n    Check before you board, as each train stops here more than once. The last time, it goes on ONLY to E.\n"
   )
-    .contains(
-      "Then: B, C, D, X, E.\n    Check before you board, as each train stops here more than once. The last time, it goes on ONLY to E.\n"
-    )
-  expect sentences_at(
-    "X",
-    crossing_lines(),
-    closures + ["Red/N A-B * VIA/Blue", "Red/N D-E * VIA/Pink", "Red/N E * SKIP"],
-  ).contains("The last time, it makes NO more stops.\n")
+  expect sentences_at("X", crossing_lines(), notices + ["Red/N E * SKIP"])
+    .contains("The last time, it makes NO more stops.\n")
 }
