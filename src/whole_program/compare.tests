@@ -80,3 +80,23 @@ test "compare's counts and exit code follow from what each reader makes of each 
   expect run.stdout.ends_with(ending) and run.stdout.count("disagree") == outcomes.size - agreed
   expect run.exit_code == if agreed < outcomes.size { 1 } else if refused > 0 { 2 } else { 0 }
 }
+
+test "the readers agree on lines that are listed southbound or westbound" {
+  network = """
+    station A Abbey
+    station B Bank
+    station C Castle
+    station D Dale
+    station E Elm
+    station X Exchange
+    line Red S A B C D E
+    line Blue W C X A
+    """
+  notices = """
+    Red/S A-C 20270109T0600-20270109T1800 VIA/Blue
+    Red/S B-E 20270109T0600-20270109T1800 ONLY
+    Red/N E-A 20270109T0600-20270109T1800 SKIP
+    """
+  expect run_on(network, notices, "compare network notices")
+    == CommandResult { stdout: "The readers agree on 3 of 3 notices.\n" }
+}

@@ -53,3 +53,24 @@ test "a file whose lines end with CR alone gives the same poster" {
   expect poster_at("OLD", example_network, example_notices.replace("\n", "\r"))
     == CommandResult { stdout: old_town_poster }
 }
+
+test "no poster is printed even if some notices can be read, and blank lines count in a line number" {
+  network = """
+    station A Abbey
+    station B Bank
+    station C Castle
+    station D Dale
+    station E Elm
+    line Red N A B C D E
+    """
+  notices = """
+    Red/N B 20270109T0600-20270109T1800 SKIP
+    Red/N D-B 20270109T0600-20270109T1800 SKIP
+
+    Red/N C 20270109T0600-20270109T2400 SKIP
+    """
+  expect run_on(network, notices, "posters network notices") == CommandResult {
+    exit_code: 2,
+    stderr: "notices:2: D-B runs against the direction of travel\nnotices:4: 20270109T2400 isn't a time such as 20270109T0600\n",
+  }
+}

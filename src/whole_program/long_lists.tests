@@ -294,3 +294,60 @@ test "periods stay apart if only their lists in full would differ" {
   expect page.count("Or for all stations from Castle to Grove: take Gray eastbound.\n") == 2
   expect page.contains("Gold eastbound\n  Sat 9 Jan 2027 06:00 until Sat 9 Jan 2027 12:00\n")
 }
+
+test "a list is a range in one period, and in full in another where its way has a gap" {
+  network = """
+    station A Abbey
+    station B Bank
+    station C Castle
+    station D Dale
+    station E Elm
+    station F Ferry
+    station G Grove
+    line Gold E A B C D E F G
+    line Gray E B C D E F G
+    walk B E 9
+    """
+  notices = """
+    Gold/E A-B 20270109T0600-20270109T1800 ONLY
+    Gold/W B-A 20270109T0600-20270109T1800 ONLY
+    Gray/E E 20270110T0600-20270110T1800 SKIP
+    Gold/E A-B 20270110T0600-20270110T1800 ONLY
+    Gold/W B-A 20270110T0600-20270110T1800 ONLY
+    """
+  poster = """
+    ========================================================================
+    Service at Bank
+    ========================================================================
+
+    Gold eastbound
+      Sat 9 Jan 2027 06:00 until Sat 9 Jan 2027 18:00
+        Trains stop here. This is the last stop.
+        For all stations from Castle to Grove: take Gray eastbound.
+        For Elm: walk 9 min.
+      Sun 10 Jan 2027 06:00 until Sun 10 Jan 2027 18:00
+        Trains stop here. This is the last stop.
+        For Castle, Dale, Ferry, Grove: take Gray eastbound.
+        For Elm: walk 9 min.
+      At other times: trains stop here and go on as usual.
+
+    Gold westbound
+      No changes: trains stop here and go on as usual.
+
+    Gray eastbound
+      Sun 10 Jan 2027 06:00 until Sun 10 Jan 2027 18:00
+        Trains stop here. Then: Castle, Dale, Ferry, Grove.
+        For Elm: ride Gray eastbound to Ferry, then take Gray westbound.
+        Or for Elm: walk 9 min.
+      At other times: trains stop here and go on as usual.
+
+    Gray westbound
+      No changes: trains end here as usual.
+
+    Finish your journey before the period ends.
+
+
+    """
+
+  expect poster_at("B", network, notices) == CommandResult { stdout: poster }
+}

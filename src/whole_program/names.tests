@@ -70,3 +70,16 @@ test "every command refuses a network in which a code would give a station anoth
     stderr: "network:3: M1 could be mistaken for T1, which would be shown as Airport (T1)\n",
   }
 }
+
+test "two names that still match with their codes are refused at the earlier station's line" {
+  network = """
+    station A Abbey
+    station T1 Airport
+    station t1 Airport
+    line Red N A T1 t1
+    """
+  expect run_on(network, "", "check network notices") == CommandResult {
+    exit_code: 2,
+    stderr: "network:2: T1 could be mistaken for t1, which would be shown as Airport (t1)\n",
+  }
+}
