@@ -31,7 +31,7 @@ spec fn passes_end_of(notice: Notice, shortening: Notice) -> Bool {
   }
 }
 
-// The three ways in which README.md says that notices contradict each other.
+// The three kinds of contradiction that README.md gives.
 spec fn applies(reason: Reason, a: Notice, b: Notice) -> Bool {
   a.route == b.route and match reason {
     :no_track_left => a.change is :only and b.change is :only and not have_common_track(a, b)

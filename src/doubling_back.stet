@@ -1,7 +1,7 @@
-// Finds a way between two stations that uses the line's other direction for part of the journey.
+// Finds a journey between two stations that uses the line's other direction for part of it.
 //
-// `ahead` lists the stops of trains that go the way the rider wants, and `back` those of trains
-// that go the other way. Two diversions may cross, so a station can be in a list twice.
+// `ahead` lists the stops of trains in the rider's direction, and `back` those of trains in the
+// other. Two diversions may cross, so a station can be in a list twice.
 import ./network { Station }
 
 // Each case holds the stations where the rider changes trains.
@@ -156,7 +156,7 @@ fn interchange(
   stops_after(first_train, from).first_where(turn => boarding_points.has(turn))
 }
 
-// Whether there's any way to get there, even one that no Plan describes.
+// Whether any journey on the line gets there, even one that no Plan describes.
 pub fn can_reach(ahead: [Station], back: [Station], from: Station, to: Station) -> Bool {
   claim result == connects(ahead, back, from, to)
 

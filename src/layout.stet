@@ -5,7 +5,7 @@ import ./district { District }
 import ./network { Network, Route, Station }
 import ./poster { Poster, Section }
 import ./ranges { Context }
-import ./report { Advice, Way }
+import ./report { Advice, Answer }
 import ./transit { Means, Step }
 
 const width = 72
@@ -18,9 +18,9 @@ pub fn text(poster: Poster, network: Network, around: District) -> Text {
   }
 
   if poster.sections.is_empty() { page.add("\nNo line serves this station.\n") }
-  if has_advice(poster, advice => advice.way is :steps(_) or advice.quicker is not none) {
+  if has_advice(poster, advice => advice.answer is :way(_) or advice.quicker is not none) {
     page.add("\nFinish your journey before the period ends.\n")
-  } else if has_advice(poster, advice => advice.way is :double_back(_)) {
+  } else if has_advice(poster, advice => advice.answer is :double_back(_)) {
     page.add("\nIf you double back, finish your journey before the period ends.\n")
   }
 
@@ -67,7 +67,8 @@ fn sentences(context: Context, network: Network) -> List<Text> {
       var lines: List<Text> = ["Trains do NOT stop here."]
       if arrival is some(advice) {
         from = network.name(advice.from)
-        lines.push("To get here from {from}: {directions(advice.way, context.route, network)}.")
+        words = answer_in_words(advice.answer, context.route, network)
+        lines.push("To get here from {from}: {words}.")
         if advice.quicker is some(steps) {
           lines.push("Or from {from}: {steps_in_words(steps, network)}.")
         }
@@ -89,19 +90,19 @@ fn last_call_warning(onward: [Station], station: Station, network: Network) -> L
   ["Check before you board, as each train stops here more than once. The last time, it {rest}."]
 }
 
-// `way` has the steps that the words describe, unless they're about doubling back or a dead end.
-data Journey { to: Station, words: Text, way: [Step]? }
+// What a sentence says for one destination. It only has steps if its words give a way.
+data Journey { to: Station, words: Text, steps: [Step]? }
 
 fn departures(missed: [Advice], context: Context, network: Network) -> List<Text> {
   first = missed.map(advice => Journey {
     to: advice.to,
-    words: directions(advice.way, context.route, network),
-    way: if advice.way is :steps(steps) { steps } else { none },
+    words: answer_in_words(advice.answer, context.route, network),
+    steps: if advice.answer is :way(steps) { steps } else { none },
   })
 
   quicker = missed.filter_map(advice => {
     steps = try advice.quicker
-    Journey { to: advice.to, words: steps_in_words(steps, network), way: steps }
+    Journey { to: advice.to, words: steps_in_words(steps, network), steps }
   })
 
   by_destination("For", first, context, network)
@@ -122,19 +123,19 @@ fn by_destination(
 
 fn destinations_in_words(group: [Journey], context: Context, network: Network) -> Text {
   destinations = group.map(journey => journey.to)
-  range = ranges.of(destinations, group[0].way, context) else return names(destinations, network)
+  range = ranges.of(destinations, group[0].steps, context) else return names(destinations, network)
   "all stations from {network.name(range.first)} to {network.name(range.last)}"
 }
 
-fn directions(way: Way, route: Route, network: Network) -> Text {
+fn answer_in_words(answer: Answer, route: Route, network: Network) -> Text {
   ahead = route.title()
   back = route.reversed().title()
-  match way {
+  match answer {
     :double_back(:take_back) => "take {back}"
     :double_back(:ride_past(turn)) => "ride {ahead} to {network.name(turn)}, then take {back}"
     :double_back(:go_back(turn)) => "ride {back} to {network.name(turn)}, then take {ahead}"
     :double_back(:go_back_and_past(first, second)) => "ride {back} to {network.name(first)}, ride {ahead} to {network.name(second)}, then take {back}"
-    :steps(steps) => steps_in_words(steps, network)
+    :way(steps) => steps_in_words(steps, network)
     :roundabout => "ask staff, as there is only a roundabout way"
     :impossible => "doubling back will NOT work"
     :unconfirmed => "ask staff, as {back} is not confirmed"

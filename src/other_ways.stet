@@ -21,7 +21,7 @@ pub spec fn Outlook.is_consistent(self) -> Bool {
 // and no way is quicker.
 pub spec fn is_right(advice: Advice, ahead: [Station], back: [Station], world: World) -> Bool {
   (from, to) = (advice.from, advice.to)
-  match advice.way {
+  match advice.answer {
     :double_back(plan) => is_quickest(
       advice.quicker,
       way_rules.plan_minutes(plan, ahead, back, from, to),
@@ -29,7 +29,7 @@ pub spec fn is_right(advice: Advice, ahead: [Station], back: [Station], world: W
       to,
       world,
     )
-    :steps(steps) => advice.quicker is none and is_quickest(steps, none, from, to, world)
+    :way(steps) => advice.quicker is none and is_quickest(steps, none, from, to, world)
     :roundabout | :impossible | :unconfirmed =>
       advice.quicker is none and is_quickest(none, none, from, to, world)
   }
@@ -68,20 +68,22 @@ pub fn add(report: Report, outlook: Outlook) -> Report {
 }
 
 fn improve(advice: Advice, outlook: Outlook) -> Advice {
-  require advice.way is not :steps(_)
+  require advice.answer is not :way(_)
   proved require outlook.is_consistent()
   claim is_right(result, outlook.ahead, outlook.back, outlook.chart.transit.world())
   claim result.from == advice.from and result.to == advice.to
-  claim result.way == advice.way or (result.way is :steps(_) and advice.way is not :double_back(_))
+  claim result.answer == advice.answer
+    or (result.answer is :way(_) and advice.answer is not :double_back(_))
 
   (from, to) = (advice.from, advice.to)
-  if advice.way is :double_back(plan) {
+  if advice.answer is :double_back(plan) {
     limit = plan_minutes(plan, outlook.ahead, outlook.back, from, to)
-    return Advice { from, to, way: :double_back(plan), quicker: outlook.best_way(from, to, limit) }
+    quicker = outlook.best_way(from, to, limit)
+    return Advice { from, to, answer: :double_back(plan), quicker }
   }
 
-  steps = outlook.best_way(from, to, none) else return Advice { from, to, way: advice.way }
-  Advice { from, to, way: :steps(steps) }
+  steps = outlook.best_way(from, to, none) else return Advice { from, to, answer: advice.answer }
+  Advice { from, to, answer: :way(steps) }
 }
 
 // Returns none if the plan needs an earlier call than the last, which makes it slower than any way.

@@ -8,16 +8,17 @@ import ./service { Service }
 import ./timeline { Period }
 import ./transit { Step }
 
-pub type Way =
+// What a rider is told first. The last three are dead ends.
+pub type Answer =
   | double_back(Plan)
-  | steps(List<Step>)  // Doubling back can't be offered, and this is the best way by any means.
-  | roundabout         // No Plan works, but some other journey does, where two diversions cross.
-  | impossible
-  | unconfirmed  // It depends on the other direction, whose notices contradict each other.
+  | way(List<Step>)  // The best way, given where doubling back can't be.
+  | roundabout       // No Plan works, but another journey on the line does, at a crossing.
+  | impossible       // No journey on the line works.
+  | unconfirmed      // It depends on the other direction, whose notices contradict each other.
 
 // How to make a journey that the route's trains no longer make by themselves.
 // `quicker` is the best way by any means, if doubling back works but takes longer.
-pub data Advice { from: Station, to: Station, way: Way, quicker: List<Step>? = none }
+pub data Advice { from: Station, to: Station, answer: Answer, quicker: List<Step>? = none }
 
 // `missed` covers the route's later stations that can't be reached by just boarding here.
 // `arrival` is for riders who are coming here, from the last stop before this station.
@@ -45,14 +46,14 @@ pub spec fn gives(report: Report?, advice: Advice) -> Bool {
 // Every train in a plan stops where the rider boards and leaves it, no other plan is better, and
 // riders are only told that it's impossible if no journey on the line would get them there.
 spec fn is_right(advice: Advice, ahead: [Station], other_direction: List<Station>?) -> Bool {
-  back = other_direction else return advice.way is :unconfirmed | :steps(_)
-  match advice.way {
+  back = other_direction else return advice.answer is :unconfirmed | :way(_)
+  match advice.answer {
     :double_back(plan) => works(plan, ahead, back, advice.from, advice.to)
       and is_best(plan, ahead, back, advice.from, advice.to)
-    :steps(_) => every plan: Plan { not works(plan, ahead, back, advice.from, advice.to) }
+    :way(_) => every plan: Plan { not works(plan, ahead, back, advice.from, advice.to) }
     :roundabout | :impossible => (every plan: Plan {
       not works(plan, ahead, back, advice.from, advice.to)
-    }) and (advice.way is :roundabout) == connects(ahead, back, advice.from, advice.to)
+    }) and (advice.answer is :roundabout) == connects(ahead, back, advice.from, advice.to)
     :unconfirmed => false
   }
 }
@@ -167,10 +168,11 @@ fn advise(ahead: [Station], other_direction: Service, from: Station, to: Station
     and result.to == to
     and is_right(result, ahead, other_direction.confirmed_stops())
 
-  :stops_at(back) = other_direction else return Advice { from, to, way: :unconfirmed }
+  :stops_at(back) = other_direction else return Advice { from, to, answer: :unconfirmed }
   if find_plan(ahead, back, from, to) is some(plan) {
-    return Advice { from, to, way: :double_back(plan) }
+    return Advice { from, to, answer: :double_back(plan) }
   }
 
-  Advice { from, to, way: if can_reach(ahead, back, from, to) { :roundabout } else { :impossible } }
+  if can_reach(ahead, back, from, to) { return Advice { from, to, answer: :roundabout } }
+  Advice { from, to, answer: :impossible }
 }

@@ -6,7 +6,7 @@ fn red_north_at(station: Station, codes: Str) -> Report? {
   of(station, red.route, red.periods[0])
 }
 
-fn by(from: Str, to: Str, plan: Plan) -> Advice { Advice { from, to, way: :double_back(plan) } }
+fn by(from: Str, to: Str, plan: Plan) -> Advice { Advice { from, to, answer: :double_back(plan) } }
 
 test "before, at and after a skipped station" {
   expect red_north_at("D", "Red/N E SKIP") == :stops(["F", "G"], [by("D", "E", :ride_past("F"))])
@@ -19,12 +19,12 @@ test "before, at and after a skipped station" {
 
 test "riders aren't sent past the end of a shortened line" {
   expect red_north_at("F", "Red/N A-F ONLY")
-    == :stops([], [Advice { from: "F", to: "G", way: :impossible }])
+    == :stops([], [Advice { from: "F", to: "G", answer: :impossible }])
 }
 
 test "nobody arrives at a station that comes before the first stop" {
   expect red_north_at("F", "Red/N A-F SKIP")
-    == :passes(none, [Advice { from: "F", to: "G", way: :impossible }])
+    == :passes(none, [Advice { from: "F", to: "G", answer: :impossible }])
 }
 
 test "a station on a diversion hears of it only if the trains stop" {
@@ -44,5 +44,5 @@ test "a station on two diversions takes its place from the one that stops there"
 test "nothing is promised of a direction whose notices clash" {
   expect red_north_at(each("A", "X"), "Red/N B-E VIA/Blue, Red/N A-D ONLY") == :unconfirmed
   expect red_north_at("E", "Red/N F SKIP, Red/S G-C ONLY, Red/S C SKIP")
-    == :stops(["G"], [Advice { from: "E", to: "F", way: :unconfirmed }])
+    == :stops(["G"], [Advice { from: "E", to: "F", answer: :unconfirmed }])
 }

@@ -25,7 +25,7 @@ spec fn can_ride(from: Station, to: Station, route: Route, in_force: [Notice]) -
 }
 
 spec fn can_follow(advice: Advice, ahead: Route, back: Route, in_force: [Notice]) -> Bool {
-  :double_back(plan) = advice.way else return true
+  :double_back(plan) = advice.answer else return true
   (from, to) = (advice.from, advice.to)
   match plan {
     :take_back => can_ride(from, to, back, in_force)
@@ -135,7 +135,7 @@ pub proof fn nobody_is_stranded_on_a_way(
   in_force: [Notice],
 ) {
   require other_ways.is_right(advice, ahead, back, way_rules.world(network, in_force))
-  require (advice.way is :steps(shown) and shown == steps)
+  require (advice.answer is :way(shown) and shown == steps)
     or (advice.quicker is some(added) and added == steps)
 
   claim steps.last() is some(last) and last.to == advice.to
