@@ -152,7 +152,7 @@ fn interchange(
     }
   }
 
-  boarding_points = stops_before(second_train, to)
+  boarding_points = stops_leading_to(second_train, to)
   stops_after(first_train, from).first_where(turn => boarding_points.has(turn))
 }
 
@@ -255,7 +255,7 @@ pub fn stops_after(stops: [Station], from: Station) -> [Station] {
   stops[position + 1..]
 }
 
-fn stops_before(stops: [Station], to: Station) -> [Station] {
+fn stops_leading_to(stops: [Station], to: Station) -> [Station] {
   claim every from: Station { result.has(from) == carries(stops, from, to) }
 
   position = stops.find_last(to) else return stops[..0]

@@ -19,7 +19,12 @@ pub spec fn Outlook.is_consistent(self) -> Bool {
 
 // A way is shown just when one beats doubling back, or there's one and no doubling back. It works,
 // and no way is quicker.
-pub spec fn is_right(advice: Advice, ahead: [Station], back: [Station], world: World) -> Bool {
+pub spec fn shows_best_way(
+  advice: Advice,
+  ahead: [Station],
+  back: [Station],
+  world: World,
+) -> Bool {
   (from, to) = (advice.from, advice.to)
   match advice.answer {
     :double_back(plan) => is_quickest(
@@ -35,9 +40,14 @@ pub spec fn is_right(advice: Advice, ahead: [Station], back: [Station], world: W
   }
 }
 
-pub spec fn are_right(report: Report, ahead: [Station], back: [Station], world: World) -> Bool {
+pub spec fn shows_best_ways(
+  report: Report,
+  ahead: [Station],
+  back: [Station],
+  world: World,
+) -> Bool {
   every advice: Advice {
-    if gives(report, advice) { is_right(advice, ahead, back, world) }
+    if gives(report, advice) { shows_best_way(advice, ahead, back, world) }
   }
 }
 
@@ -54,7 +64,7 @@ pub spec fn is_as_true(report: Report, draft: Report) -> Bool {
 
 pub fn add(report: Report, outlook: Outlook) -> Report {
   proved require outlook.is_consistent()
-  claim are_right(result, outlook.ahead, outlook.back, outlook.chart.transit.world())
+  claim shows_best_ways(result, outlook.ahead, outlook.back, outlook.chart.transit.world())
   claim is_as_true(result, report)
 
   match report {
@@ -70,7 +80,7 @@ pub fn add(report: Report, outlook: Outlook) -> Report {
 fn improve(advice: Advice, outlook: Outlook) -> Advice {
   require advice.answer is not :way(_)
   proved require outlook.is_consistent()
-  claim is_right(result, outlook.ahead, outlook.back, outlook.chart.transit.world())
+  claim shows_best_way(result, outlook.ahead, outlook.back, outlook.chart.transit.world())
   claim result.from == advice.from and result.to == advice.to
   claim result.answer == advice.answer
     or (result.answer is :way(_) and advice.answer is not :double_back(_))

@@ -71,7 +71,7 @@ spec fn have_best_ways(
 }
 
 spec fn has_best_ways(report: Report, route: Route, network: Network, in_force: [Notice]) -> Bool {
-  other_ways.are_right(
+  other_ways.shows_best_ways(
     report,
     sure_stops(route, in_force),
     sure_stops(route.reversed(), in_force),
@@ -174,11 +174,11 @@ spec fn has_ways_of(spell: Spell, report: Report, route: Route, timelines: [Time
   back = timelines.find_where(timeline => timeline.route == route.reversed()) else return false
   ahead < world.trains.size
     and back < world.trains.size
-    and other_ways.are_right(report, world.trains[ahead], world.trains[back], world)
+    and other_ways.shows_best_ways(report, world.trains[ahead], world.trains[back], world)
 }
 
 // The entries cover all the time that the source shares with the spells.
-spec fn is_kept(source: Entry, spells: [Spell], entries: [Entry]) -> Bool {
+spec fn is_covered(source: Entry, spells: [Spell], entries: [Entry]) -> Bool {
   every spell in spells {
     every moment: Moment {
       if source.window.has(moment) and spell.window.has(moment) {
@@ -201,18 +201,18 @@ fn with_ways(
 
   claim result.route == section.route
   claim every entry in result.entries { is_made_from(entry, section, timelines, spells) }
-  claim every source in section.entries { is_kept(source, spells, result.entries) }
+  claim every source in section.entries { is_covered(source, spells, result.entries) }
   claim if are_in_order(section.entries) and district.are_in_order(spells) {
     are_in_order(result.entries)
   }
 
-  ahead = position_of(section.route, timelines)
-  back = position_of(section.route.reversed(), timelines)
+  ahead = route_number(section.route, timelines)
+  back = route_number(section.route.reversed(), timelines)
   var entries = List<Entry>()
   spec is_ordered = are_in_order(section.entries) and district.are_in_order(spells)
   for index, entry in section.entries {
     invariant every made in entries { is_made_from(made, section, timelines, spells) }
-    invariant every done in section.entries[..index] { is_kept(done, spells, entries) }
+    invariant every done in section.entries[..index] { is_covered(done, spells, entries) }
     invariant if is_ordered {
       are_in_order(entries) and every made in entries {
         every later in section.entries[index..] { made.window.end <= later.window.start }
@@ -221,8 +221,8 @@ fn with_ways(
 
     for at, spell in spells {
       invariant every made in entries { is_made_from(made, section, timelines, spells) }
-      invariant every done in section.entries[..index] { is_kept(done, spells, entries) }
-      invariant is_kept(entry, spells[..at], entries)
+      invariant every done in section.entries[..index] { is_covered(done, spells, entries) }
+      invariant is_covered(entry, spells[..at], entries)
       invariant if is_ordered {
         are_in_order(entries) and every made in entries {
           made.window.end <= entry.window.end
@@ -247,7 +247,7 @@ fn with_ways(
   Section { route: section.route, entries }
 }
 
-fn position_of(route: Route, timelines: [Timeline]) -> Size {
+fn route_number(route: Route, timelines: [Timeline]) -> Size {
   timelines.find_where(timeline => timeline.route == route) else panic("every route has a timeline")
 }
 
@@ -378,7 +378,7 @@ proof fn follow_from_spells(
     are_true(draft.entries, station, draft.route, notices),
     are_in_order(entries)
   require every entry in entries { is_made_from(entry, draft, timelines, around.spells) }
-  require every source in draft.entries { is_kept(source, around.spells, entries) }
+  require every source in draft.entries { is_covered(source, around.spells, entries) }
 
   claim are_true(entries, station, draft.route, notices)
   claim have_best_ways(entries, draft.route, network, notices)
@@ -481,7 +481,7 @@ proof fn best_in_district_is_best(
   claim has_best_ways(report, route, network, in_force)
 
   spec whole = way_rules.world(network, in_force)
-  prove other_ways.are_right(
+  prove other_ways.shows_best_ways(
     report,
     sure_stops(route, in_force),
     sure_stops(route.reversed(), in_force),

@@ -45,7 +45,7 @@ pub spec fn gives(report: Report?, advice: Advice) -> Bool {
 
 // Every train in a plan stops where the rider boards and leaves it, no other plan is better, and
 // riders are only told that it's impossible if no journey on the line would get them there.
-spec fn is_right(advice: Advice, ahead: [Station], other_direction: List<Station>?) -> Bool {
+spec fn is_true_of_line(advice: Advice, ahead: [Station], other_direction: List<Station>?) -> Bool {
   back = other_direction else return advice.answer is :unconfirmed | :way(_)
   match advice.answer {
     :double_back(plan) => works(plan, ahead, back, advice.from, advice.to)
@@ -98,7 +98,7 @@ spec fn advises_departures(
   })
     and every advice in missed {
       advice.from == station
-        and is_right(advice, ahead, back)
+        and is_true_of_line(advice, ahead, back)
         and not carries(ahead, station, advice.to)
         and any at, to in route.stations { at > position and advice.to == to }
     }
@@ -115,7 +115,7 @@ spec fn advises_arrival(
 ) -> Bool {
   advice = arrival else return is_passed(0, position, route, ahead)
   advice.to == station
-    and is_right(advice, ahead, back)
+    and is_true_of_line(advice, ahead, back)
     and ahead.has(advice.from)
     and any at, from in route.stations {
       at < position and advice.from == from and is_passed(at + 1, position, route, ahead)
@@ -134,7 +134,7 @@ spec fn is_passed(start: Int, end: Int, route: Route, ahead: [Station]) -> Bool 
 pub fn of(station: Station, route: Route, period: Period) -> Report? {
   claim tells(result, station, route, period.scene(station, route))
 
-  position = try position_of(station, route, period)
+  position = try position_on_route(station, route, period)
   :stops_at(ahead) = period.ahead else return :unconfirmed
 
   is_own_station = route.stations.has(station)
@@ -153,7 +153,7 @@ pub fn of(station: Station, route: Route, period: Period) -> Report? {
 }
 
 // A station on a diversion has the position of the junction where trains left their own line.
-fn position_of(station: Station, route: Route, period: Period) -> Int? {
+fn position_on_route(station: Station, route: Route, period: Period) -> Int? {
   claim result == period.scene(station, route).position
 
   route.stations.find(station)
@@ -166,7 +166,7 @@ fn position_of(station: Station, route: Route, period: Period) -> Int? {
 fn advise(ahead: [Station], other_direction: Service, from: Station, to: Station) -> Advice {
   claim result.from == from
     and result.to == to
-    and is_right(result, ahead, other_direction.confirmed_stops())
+    and is_true_of_line(result, ahead, other_direction.confirmed_stops())
 
   :stops_at(back) = other_direction else return Advice { from, to, answer: :unconfirmed }
   if find_plan(ahead, back, from, to) is some(plan) {

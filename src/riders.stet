@@ -1,6 +1,6 @@
 // What must never happen to a rider, in terms of the notices alone. These hold for any report that
-// `tells` and `other_ways.is_right` allow, which every poster's are, so they would catch a mistake
-// in those, or in rules.stet or way_rules.stet.
+// `tells` and `other_ways.shows_best_way` allow, which every poster's are, so they would catch a
+// mistake in those, or in rules.stet or way_rules.stet.
 import ./district
 import ./doubling_back { carries }
 import ./network { Network, Route, Station }
@@ -134,7 +134,7 @@ pub proof fn nobody_is_stranded_on_a_way(
   network: Network,
   in_force: [Notice],
 ) {
-  require other_ways.is_right(advice, ahead, back, way_rules.world(network, in_force))
+  require other_ways.shows_best_way(advice, ahead, back, way_rules.world(network, in_force))
   require (advice.answer is :way(shown) and shown == steps)
     or (advice.quicker is some(added) and added == steps)
 
