@@ -8,7 +8,7 @@ import ./service
 import ./timeline { is_steady, steady_windows }
 import ./transit { Step, Transit }
 import ./way_rules { World, end_of, sure_stops, total_minutes, way_minutes }
-import ./window { Window }
+import ./window { Window, are_in_order }
 
 // A time in which none of the district's notices starts or ends.
 pub data Spell { window: Window, chart: Chart }
@@ -20,7 +20,7 @@ pub data District { stations: Set<Station>, spells: List<Spell> }
 // notice for those trains is in force outside the spells.
 pub spec fn District.follows(self, network: Network, notices: [Notice]) -> Bool {
   is_closed(@stations, network)
-    and are_in_order(@spells)
+    and are_in_order(@spells.map(spell => spell.window))
     and (every spell in @spells { spell.is_true(@stations, network, notices) })
     and every notice in notices {
       every moment: Moment {
@@ -29,12 +29,6 @@ pub spec fn District.follows(self, network: Network, notices: [Notice]) -> Bool 
         }
       }
     }
-}
-
-pub spec fn are_in_order(spells: [Spell]) -> Bool {
-  every j in 0..spells.size {
-    every i in 0..j { spells[i].window.end <= spells[j].window.start }
-  }
 }
 
 pub spec fn Spell.is_true(

@@ -10,9 +10,11 @@ import ./search { Search }
 import ./timeline { Period, Timeline }
 import ./transit { Step }
 import ./way_rules { sure_stops }
-import ./window { Window }
+import ./window { Window, are_in_order }
 
 pub data Entry { window: Window, report: Report }
+
+spec fn windows_of(entries: [Entry]) -> [Window] { entries.map(entry => entry.window) }
 
 // The entries are in order of time. At any other time, there's nothing unusual to tell.
 pub data Section { route: Route, entries: List<Entry> }
@@ -33,17 +35,11 @@ pub spec fn Poster.is_true(self, routes: [Route], notices: [Notice]) -> Bool {
 
 // A moment has one entry, which is right, or it has none and there's nothing to tell.
 spec fn are_true(entries: [Entry], station: Station, route: Route, notices: [Notice]) -> Bool {
-  are_in_order(entries) and every moment: Moment {
+  are_in_order(windows_of(entries)) and every moment: Moment {
     scene = rules.scene(station, route, in_force_at(moment, notices))
     (every entry in entries {
       if entry.window.has(moment) { tells(entry.report, station, route, scene) }
     }) and (entries.any(entry => entry.window.has(moment)) or tells(none, station, route, scene))
-  }
-}
-
-spec fn are_in_order(entries: [Entry]) -> Bool {
-  every j in 0..entries.size {
-    every i in 0..j { entries[i].window.end <= entries[j].window.start }
   }
 }
 
@@ -87,7 +83,9 @@ spec fn are_sources(
   notices: [Notice],
 ) -> Bool {
   timelines.map(timeline => timeline.route) == network.routes
-    and (every timeline in timelines { timeline.is_in_order() and timeline.follows(notices) })
+    and (every timeline in timelines {
+      are_in_order(timeline.windows()) and timeline.follows(notices)
+    })
     and all_fit(notices, network)
     and around.follows(network, notices)
 }
@@ -202,19 +200,21 @@ fn with_ways(
   claim result.route == section.route
   claim every entry in result.entries { is_made_from(entry, section, timelines, spells) }
   claim every source in section.entries { is_covered(source, spells, result.entries) }
-  claim if are_in_order(section.entries) and district.are_in_order(spells) {
-    are_in_order(result.entries)
+  claim if are_in_order(windows_of(section.entries))
+      and are_in_order(spells.map(spell => spell.window)) {
+    are_in_order(windows_of(result.entries))
   }
 
   ahead = route_number(section.route, timelines)
   back = route_number(section.route.reversed(), timelines)
   var entries = List<Entry>()
-  spec is_ordered = are_in_order(section.entries) and district.are_in_order(spells)
+  spec is_ordered =
+    are_in_order(windows_of(section.entries)) and are_in_order(spells.map(spell => spell.window))
   for index, entry in section.entries {
     invariant every made in entries { is_made_from(made, section, timelines, spells) }
     invariant every done in section.entries[..index] { is_covered(done, spells, entries) }
     invariant if is_ordered {
-      are_in_order(entries) and every made in entries {
+      are_in_order(windows_of(entries)) and every made in entries {
         every later in section.entries[index..] { made.window.end <= later.window.start }
       }
     }
@@ -224,7 +224,7 @@ fn with_ways(
       invariant every done in section.entries[..index] { is_covered(done, spells, entries) }
       invariant is_covered(entry, spells[..at], entries)
       invariant if is_ordered {
-        are_in_order(entries) and every made in entries {
+        are_in_order(windows_of(entries)) and every made in entries {
           made.window.end <= entry.window.end
             and (made.window.end <= entry.window.start
               or every later in spells[at..] { made.window.end <= later.window.start })
@@ -267,7 +267,9 @@ fn add_entry(edit entries: List<Entry>, take entry: Entry) {
 fn by_own_lines(station: Station, timelines: [Timeline]) -> Poster {
   claim result.station == station
   claim every notices: List<Notice> {
-    if every timeline in timelines { timeline.is_in_order() and timeline.follows(notices) } {
+    if every timeline in timelines {
+      are_in_order(timeline.windows()) and timeline.follows(notices)
+    } {
       result.is_true(timelines.map(timeline => timeline.route), notices)
     }
   }
@@ -305,9 +307,9 @@ spec fn is_shown(period: Period, entries: [Entry], station: Station, route: Rout
 fn entries_for(station: Station, timeline: Timeline) -> List<Entry> {
   claim every entry in result { is_backed(entry, station, timeline) }
   claim every period in timeline.periods { is_shown(period, result, station, timeline.route) }
-  claim if timeline.is_in_order() { are_in_order(result) }
+  claim if are_in_order(timeline.windows()) { are_in_order(windows_of(result)) }
   claim every notices: List<Notice> {
-    if timeline.is_in_order() and timeline.follows(notices) {
+    if are_in_order(timeline.windows()) and timeline.follows(notices) {
       are_true(result, station, timeline.route, notices)
     }
   }
@@ -318,8 +320,8 @@ fn entries_for(station: Station, timeline: Timeline) -> List<Entry> {
       is_shown(done, entries, station, timeline.route)
     }
 
-    invariant if timeline.is_in_order() {
-      are_in_order(entries) and every entry in entries {
+    invariant if are_in_order(timeline.windows()) {
+      are_in_order(windows_of(entries)) and every entry in entries {
         every later in timeline.periods[at..] { entry.window.end <= later.window.start }
       }
     }
@@ -329,7 +331,7 @@ fn entries_for(station: Station, timeline: Timeline) -> List<Entry> {
   }
 
   prove every notices: List<Notice> {
-    if timeline.is_in_order() and timeline.follows(notices) {
+    if are_in_order(timeline.windows()) and timeline.follows(notices) {
       are_true(entries, station, timeline.route, notices)
     }
   } by {
@@ -347,7 +349,7 @@ proof fn follow_from_periods(
 ) {
   // Any list in a run is this small, and the proof is much quicker with that.
   require notices.size <= 1 << 48
-  require timeline.follows(notices), are_in_order(entries)
+  require timeline.follows(notices), are_in_order(windows_of(entries))
   require every entry in entries { is_backed(entry, station, timeline) }
   require every period in timeline.periods { is_shown(period, entries, station, timeline.route) }
 
@@ -376,7 +378,7 @@ proof fn follow_from_spells(
   require around.stations.has(station), are_sources(timelines, around, network, notices)
   require network.routes.has(draft.route),
     are_true(draft.entries, station, draft.route, notices),
-    are_in_order(entries)
+    are_in_order(windows_of(entries))
   require every entry in entries { is_made_from(entry, draft, timelines, around.spells) }
   require every source in draft.entries { is_covered(source, around.spells, entries) }
 

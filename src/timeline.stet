@@ -3,7 +3,7 @@ import ./network { Route, Station }
 import ./notice { Notice }
 import ./rules { Scene, in_force_at }
 import ./service { Service }
-import ./window { Window }
+import ./window { Window, are_in_order }
 
 // A diversion leaves its line at the position `junction`, and may stop at these stations.
 pub data Diversion { junction: Size, stations: List<Station> }
@@ -34,6 +34,8 @@ pub spec fn first_junction(diversions: [Diversion], station: Station) -> Int? {
 // The periods are in order. Outside them, the line runs as usual in both directions.
 pub data Timeline { route: Route, periods: List<Period> }
 
+pub spec fn Timeline.windows(self) -> [Window] { @periods.map(period => period.window) }
+
 // Each period shows the service that the notices give at every one of its moments, and no notice
 // for the line is in force outside the periods.
 pub spec fn Timeline.follows(self, notices: [Notice]) -> Bool {
@@ -56,14 +58,8 @@ pub spec fn Period.is_true(self, route: Route, notices: [Notice]) -> Bool {
   }
 }
 
-pub spec fn Timeline.is_in_order(self) -> Bool {
-  every j in 0..@periods.size {
-    every i in 0..j { @periods[i].window.end <= @periods[j].window.start }
-  }
-}
-
 pub fn of(route: Route, notices: [Notice]) -> Timeline {
-  claim result.route == route and result.is_in_order() and result.follows(notices)
+  claim result.route == route and are_in_order(result.windows()) and result.follows(notices)
 
   relevant = bearing_on(route.line, notices)
   periods = steady_windows(relevant).map(window => period(route, relevant, window))
@@ -183,9 +179,7 @@ pub spec fn is_steady(window: Window, notices: [Notice]) -> Bool {
 // Cuts time wherever a notice starts or ends.
 pub fn steady_windows(notices: [Notice]) -> List<Window> {
   claim every window in result { is_steady(window, notices) }
-  claim every j in 0..result.size {
-    every i in 0..j { result[i].end <= result[j].start }
-  }
+  claim are_in_order(result)
 
   // None of a notice's time is left out.
   claim every notice in notices {

@@ -18,6 +18,13 @@ pub fn Window.overlap(self, other: Window) -> Window? {
   if start < end { Window { start, end } } else { none }
 }
 
+// Each window ends before, or just as, any later one starts. So no two overlap.
+pub spec fn are_in_order(windows: [Window]) -> Bool {
+  every j in 0..windows.size {
+    every i in 0..j { windows[i].end <= windows[j].start }
+  }
+}
+
 pub fn Window.in_words(self) -> Text { "{moment_in_words(@start)} until {moment_in_words(@end)}" }
 
 // Reads a time such as 20270109T0600.
