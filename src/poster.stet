@@ -1,6 +1,7 @@
 // Gathers a station's reports into a poster, with a section for each route.
 import parallel
 import ./district { District, Spell, all_fit, is_inside }
+import ./entry { Entry, add_entry, are_true, has_best_ways, have_best_ways, windows_of }
 import ./network { Network, Route, Station }
 import ./notice { Notice }
 import ./other_ways { Outlook }
@@ -11,10 +12,6 @@ import ./timeline { Period, Timeline }
 import ./transit { Step }
 import ./way_rules { sure_stops }
 import ./window { Window, are_in_order }
-
-pub data Entry { window: Window, report: Report }
-
-spec fn windows_of(entries: [Entry]) -> [Window] { entries.map(entry => entry.window) }
 
 // The entries are in order of time. At any other time, there's nothing unusual to tell.
 pub data Section { route: Route, entries: List<Entry> }
@@ -33,46 +30,12 @@ pub spec fn Poster.is_true(self, routes: [Route], notices: [Notice]) -> Bool {
     }
 }
 
-// A moment has one entry, which is right, or it has none and there's nothing to tell.
-spec fn are_true(entries: [Entry], station: Station, route: Route, notices: [Notice]) -> Bool {
-  are_in_order(windows_of(entries)) and every moment: Moment {
-    scene = rules.scene(station, route, in_force_at(moment, notices))
-    (every entry in entries {
-      if entry.window.has(moment) { tells(entry.report, station, route, scene) }
-    }) and (entries.any(entry => entry.window.has(moment)) or tells(none, station, route, scene))
-  }
-}
-
 // At every moment, each piece of advice shows the quickest way over the whole network, if it
 // should.
 pub spec fn Poster.gives_best_ways(self, network: Network, notices: [Notice]) -> Bool {
   every section in @sections {
     have_best_ways(section.entries, section.route, network, notices)
   }
-}
-
-spec fn have_best_ways(
-  entries: [Entry],
-  route: Route,
-  network: Network,
-  notices: [Notice],
-) -> Bool {
-  every entry in entries {
-    every moment: Moment {
-      if entry.window.has(moment) {
-        has_best_ways(entry.report, route, network, in_force_at(moment, notices))
-      }
-    }
-  }
-}
-
-spec fn has_best_ways(report: Report, route: Route, network: Network, in_force: [Notice]) -> Bool {
-  other_ways.shows_best_ways(
-    report,
-    sure_stops(route, in_force),
-    sure_stops(route.reversed(), in_force),
-    way_rules.world(network, in_force),
-  )
 }
 
 // The timelines and the district are those that the notices give.
@@ -249,17 +212,6 @@ fn with_ways(
 
 fn route_number(route: Route, timelines: [Timeline]) -> Size {
   timelines.find_where(timeline => timeline.route == route) else panic("every route has a timeline")
-}
-
-// Neighboring periods that look the same from this station make one entry.
-fn add_entry(edit entries: List<Entry>, take entry: Entry) {
-  if edit entries.last() is some(last)
-      and last.window.end == entry.window.start
-      and last.report == entry.report {
-    last.window = Window { start: last.window.start, end: entry.window.end }
-  } else {
-    entries.push(entry)
-  }
 }
 
 // Covers the routes that serve the station, and any that are diverted to it. Advice keeps to a

@@ -1,8 +1,8 @@
 // Decides when a sentence may say "all stations from … to …" in place of its destinations. A list
 // can have gaps, and riders would follow its directions to those stations too.
 import ./district { District }
+import ./entry { Entry }
 import ./network { Route, Station }
-import ./poster { Entry }
 import ./report { Advice, gives }
 import ./transit { Step }
 import ./way_rules { total_minutes }
