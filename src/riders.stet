@@ -6,7 +6,7 @@ import ./doubling_back { carries }
 import ./network { Network, Route, Station }
 import ./notice { Notice }
 import ./other_ways
-import ./poster
+import ./poster_proofs
 import ./ranges { Context }
 import ./report { Advice, Report, gives, tells }
 import ./rules
@@ -172,7 +172,7 @@ pub proof fn nobody_is_stranded_by_a_range(
   spec steps = ranges.ending_at(station, way)
   claim end_of(steps, from) == station and can_take_all(steps, from, network, in_force)
 
-  poster.reports_come_from_notices(
+  poster_proofs.reports_come_from_notices(
     context.entry.report, from, context.route, around.stations, network, in_force,
   )
   if around.spells.first_where(spell => spell.window.has(moment)) is some(spell) {
