@@ -2,11 +2,11 @@
 // about its own inputs. This file defines their terms, and has the lemmas that lead from those
 // facts back to the notices. None of it is built.
 import ./district { District, Spell, all_fit, is_inside }
+import ./draft { Draft }
 import ./entry { Entry, are_true, has_best_ways, have_best_ways, windows_of }
 import ./network { Network, Route, Station }
 import ./notice { Notice }
 import ./other_ways
-import ./poster { Section }
 import ./report { Advice, Report, gives, tells }
 import ./rules { in_force_at }
 import ./timeline { Period, Timeline }
@@ -80,7 +80,7 @@ pub spec fn are_sources(
 // At each of its moments, the entry is one of the draft's, with the ways of that moment's spell.
 pub spec fn is_made_from(
   entry: Entry,
-  draft: Section,
+  draft: Draft,
   timelines: [Timeline],
   spells: [Spell],
 ) -> Bool {
@@ -120,7 +120,7 @@ pub spec fn is_covered(source: Entry, spells: [Spell], entries: [Entry]) -> Bool
 // Entries that are recut from a true draft are still true, and have the whole network's best ways.
 pub proof fn follow_from_spells(
   entries: [Entry],
-  draft: Section,
+  draft: Draft,
   station: Station,
   timelines: [Timeline],
   around: District,
