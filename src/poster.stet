@@ -1,15 +1,25 @@
-// Gathers a station's reports into a poster, with a section for each route.
+// Makes a station's poster, which has a section for each route, in two stages. draft.stet works out
+// what each line's own trains allow, and recut.stet adds the ways by other lines and on foot.
+// poster_proofs.stet shows that the result is true to the notices.
+//
+// Three types each cover a window of time, because three things change at different moments:
+//
+// - A Period (timeline.stet) is a time in which one line's stops don't change. It gives a route's
+//   next stops and doubling back, and is worked out once for all the stations.
+// - A Spell (district.stet) is a time in which no connected line's stops change. It gives the ways,
+//   and is worked out once for all the routes. One period may span several spells.
+// - An Entry (entry.stet) is a time in which what one station is told of one route doesn't change.
+//   It's made of pieces of periods and spells, and is the only one that's printed. So where
+//   README.md speaks of a poster's period, it means an Entry.
 import parallel
-import ./district { District, Spell }
-import ./draft { Draft, drafts_at }
-import ./entry { Entry, add_entry, are_true, have_best_ways, windows_of }
+import ./district { District }
+import ./draft { drafts_at }
+import ./entry { Entry, are_true, have_best_ways }
 import ./network { Network, Route, Station }
 import ./notice { Notice }
-import ./other_ways { Outlook }
-import ./poster_proofs { are_sources, follow_from_spells, is_covered, is_made_from }
-import ./search { Search }
+import ./poster_proofs { are_sources, follow_from_spells }
+import ./recut
 import ./timeline { Timeline }
-import ./window { are_in_order }
 
 // The entries are in order of time. At any other time, there's nothing unusual to tell.
 pub data Section { route: Route, entries: List<Entry> }
@@ -67,15 +77,12 @@ pub fn of(station: Station, timelines: [Timeline], around: District) -> Poster {
   }
 
   drafts = drafts_at(station, timelines)
-  searches = around.spells.map(spell => {
-    if drafts.any(draft => has_advice_in(spell, draft)) {
-      Search.new(spell.chart, station)
-    } else {
-      none
-    }
+  searches = recut.searches_from(station, drafts, around.spells)
+  sections = drafts.map(draft => Section {
+    route: draft.route,
+    entries: recut.with_ways(draft, timelines, around.spells, searches),
   })
 
-  sections = drafts.map(draft => with_ways(draft, timelines, around.spells, searches))
   prove every network: Network {
     every notices: List<Notice> {
       every at, section in sections {
@@ -90,70 +97,4 @@ pub fn of(station: Station, timelines: [Timeline], around: District) -> Poster {
   }
 
   Poster { station, sections }
-}
-
-fn has_advice_in(spell: Spell, draft: Draft) -> Bool {
-  draft.entries.any(
-    entry => entry.window.overlap(spell.window) is not none and not entry.report.advice().is_empty()
-  )
-}
-
-// Any line's notice may change a way, so entries are cut where spells end, and then joined again.
-fn with_ways(draft: Draft, timelines: [Timeline], spells: [Spell], searches: [Search?]) -> Section {
-  proved require searches.size == spells.size and every at, found in searches {
-    if found is some(search) { search.chart.transit == spells[at].chart.transit }
-  }
-
-  claim result.route == draft.route
-  claim every entry in result.entries { is_made_from(entry, draft, timelines, spells) }
-  claim every source in draft.entries { is_covered(source, spells, result.entries) }
-  claim if are_in_order(windows_of(draft.entries))
-      and are_in_order(spells.map(spell => spell.window)) {
-    are_in_order(windows_of(result.entries))
-  }
-
-  ahead = route_number(draft.route, timelines)
-  back = route_number(draft.route.reversed(), timelines)
-  var entries = List<Entry>()
-  spec is_ordered =
-    are_in_order(windows_of(draft.entries)) and are_in_order(spells.map(spell => spell.window))
-  for index, entry in draft.entries {
-    invariant every made in entries { is_made_from(made, draft, timelines, spells) }
-    invariant every done in draft.entries[..index] { is_covered(done, spells, entries) }
-    invariant if is_ordered {
-      are_in_order(windows_of(entries)) and every made in entries {
-        every later in draft.entries[index..] { made.window.end <= later.window.start }
-      }
-    }
-
-    for at, spell in spells {
-      invariant every made in entries { is_made_from(made, draft, timelines, spells) }
-      invariant every done in draft.entries[..index] { is_covered(done, spells, entries) }
-      invariant is_covered(entry, spells[..at], entries)
-      invariant if is_ordered {
-        are_in_order(windows_of(entries)) and every made in entries {
-          made.window.end <= entry.window.end
-            and (made.window.end <= entry.window.start
-              or every later in spells[at..] { made.window.end <= later.window.start })
-        }
-      }
-
-      window = entry.window.overlap(spell.window) else continue
-      trains = spell.chart.transit.trains
-      outlook = Outlook {
-        ahead: trains[ahead],
-        back: trains[back],
-        chart: spell.chart,
-        from_here: searches[at],
-      }
-
-      add_entry(edit entries, Entry { window, report: other_ways.add(entry.report, outlook) })
-    }
-  }
-
-  Section { route: draft.route, entries }
-}
-
-fn route_number(route: Route, timelines: [Timeline]) -> Size {
-  timelines.find_where(timeline => timeline.route == route) else panic("every route has a timeline")
 }

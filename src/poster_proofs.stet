@@ -14,7 +14,7 @@ import ./transit { Step }
 import ./way_rules { sure_stops }
 import ./window { are_in_order }
 
-// The first stage, which drafts entries from a timeline's periods.
+// The first stage, draft.stet, makes entries from a timeline's periods.
 
 // The entry's report is the one for every moment that it covers.
 pub spec fn is_backed(entry: Entry, station: Station, timeline: Timeline) -> Bool {
@@ -60,7 +60,7 @@ pub proof fn follow_from_periods(
   }
 }
 
-// The second stage, which recuts them at a district's spells to add ways.
+// The second stage, recut.stet, cuts them by a district's spells to add ways.
 
 // The timelines and the district are those that the notices give.
 pub spec fn are_sources(

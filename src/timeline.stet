@@ -1,4 +1,5 @@
-// Divides time into periods in which a line's service doesn't change.
+// Divides time into periods in which a line's service doesn't change. The top of poster.stet says
+// how those relate to spells and entries.
 import ./network { Route, Station }
 import ./notice { Notice }
 import ./rules { Scene, in_force_at }
