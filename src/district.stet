@@ -127,7 +127,7 @@ proof fn lasts_all_spell(
   relevant: [Notice],
   notices: [Notice],
 ) {
-  require relevant.size <= 1 << 48, notices.size <= 1 << 48
+  require rules.fits_in_a_run(relevant), rules.fits_in_a_run(notices)
   require is_closed(stations, network), all_fit(notices, network), is_steady(spell.window, relevant)
   require every notice: Notice {
     relevant.has(notice) == (notices.has(notice) and is_inside(notice.route, stations))

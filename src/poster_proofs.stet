@@ -42,8 +42,7 @@ pub proof fn follow_from_periods(
   timeline: Timeline,
   notices: [Notice],
 ) {
-  // Any list in a run is this small, and the proof is much quicker with that.
-  require notices.size <= 1 << 48
+  require rules.fits_in_a_run(notices)
   require timeline.follows(notices), are_in_order(windows_of(entries))
   require every entry in entries { is_backed(entry, station, timeline) }
   require every period in timeline.periods { is_shown(period, entries, station, timeline.route) }
@@ -127,7 +126,7 @@ pub proof fn follow_from_spells(
   network: Network,
   notices: [Notice],
 ) {
-  require notices.size <= 1 << 48
+  require rules.fits_in_a_run(notices)
   require around.stations.has(station), are_sources(timelines, around, network, notices)
   require network.routes.has(draft.route),
     are_true(draft.entries, station, draft.route, notices),

@@ -157,7 +157,7 @@ pub proof fn nobody_is_stranded_by_a_range(
   spec from = context.station
   spec around = context.around
 
-  require notices.size <= 1 << 48
+  require rules.fits_in_a_run(notices)
   require ranges.is_served(station, way, context), context.entry.window.has(moment)
   require district.all_fit(notices, network),
     around.stations.has(from),

@@ -158,6 +158,11 @@ pub spec fn may_bring_trains(
   notice.route == route and notice.change is :via(detour) and detour.stations.has(station)
 }
 
+// Every list in a run meets this, so a lemma that requires it leaves out no real input. A proof's
+// lists can be any size, but `junction` calls `min`, which is ordinary code and has this limit.
+// Without the `require`, a lemma that leads there is slow to prove, or can't be proved.
+pub spec fn fits_in_a_run(notices: [Notice]) -> Bool { notices.size <= Size.max_items() }
+
 pub spec fn in_force_at(moment: Moment, notices: [Notice]) -> List<Notice> {
   claim every notice: Notice {
     result.has(notice) == (notices.has(notice) and notice.window.has(moment))

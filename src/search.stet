@@ -15,7 +15,10 @@ const one_walk = 1
 const one_train = max_walks + 1
 const layer_count = (max_trains + 1) * one_train
 
-// This is longer than any way could take.
+// No ride takes more minutes than this, since each stop takes 2 and a Size is at most 2^56.
+const longest_ride = 1 << 58
+
+// This is longer than any way could take, even with three of the longest rides and two walks.
 const unreached = 1 << 60
 
 // `times[layer][place]` is the quickest time there, with exactly that layer's trains and walks.
@@ -153,13 +156,14 @@ pub fn Search.best_way(self, to: Station, limit: Int? = none) -> List<Step>? {
   steps
 }
 
-// The search gets to the end of any steps at least as quickly as they do.
+// The search gets to the end of any steps at least as quickly as they do. The bound on their time,
+// in which 60 is the longest walk, shows that it can't be mistaken for `unreached`.
 proof fn no_way_is_missed(search: Search, steps: [Step]) {
   spec layer = 3 * train_count(steps) + walk_count(steps)
   claim if total_minutes(steps, search.from, search.chart.transit.world()) is some(minutes)
       and train_count(steps) <= 3
       and walk_count(steps) <= 2 {
-    minutes <= (1 << 58) * train_count(steps) + 60 * walk_count(steps)
+    minutes <= longest_ride * train_count(steps) + 60 * walk_count(steps)
       and match search.chart.places.get(end_of(steps, search.from)) {
         some(place) => time_at(search.times[layer], place) <= minutes
         none => steps.size == 0

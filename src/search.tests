@@ -43,7 +43,9 @@ test "ties go to fewer trains, then fewer walks, then the first step that differ
   expect best("ABC BCZ") == [ride(0, "B"), ride(1, "Z")]
 }
 
-// The ticket's rules, with nothing clever. `order` has three numbers for each step.
+// A model that lists every way, by the rules under "Other ways" in README.md, with nothing clever.
+// `order` breaks ties. For each step it has 0 for a train or 1 for a walk, then which train or walk
+// it is, and then the number of stops before the rider's.
 data Tried {
   minutes: Int = 0,
   trains: Int = 0,

@@ -73,8 +73,7 @@ pub fn of(route: Route, notices: [Notice]) -> Timeline {
 
 // What the relevant notices give at a period's start is what all of them give throughout it.
 proof fn lasts_all_period(found: Period, route: Route, relevant: [Notice], notices: [Notice]) {
-  // Any list in a run is this small, and the proof is much quicker with that.
-  require relevant.size <= 1 << 48, notices.size <= 1 << 48
+  require rules.fits_in_a_run(relevant), rules.fits_in_a_run(notices)
   require is_enough(relevant, route.line, notices), is_steady(found.window, relevant)
   require every station: Station {
     found.scene(station, route)
