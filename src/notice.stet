@@ -56,14 +56,15 @@ pub fn Notice.skips(self, route: Route, station: Station) -> Bool {
   @change is :skip and @route == route and route.stations[@first..@last + 1].has(station)
 }
 
-// Whether this is a shortening that keeps trains off some of the other notice's stretch.
+// Whether this is a shortening that keeps the other notice's trains off some of its stretch.
+// Here and in `skips_all_of`, the routes are compared last, since that's the slow part.
 pub fn Notice.cuts_off(self, other: Notice) -> Bool {
-  @change is :only and (other.first < @first or other.last > @last)
+  @change is :only and (other.first < @first or other.last > @last) and @route == other.route
 }
 
-// Whether this is a skip whose stretch includes both ends of the other notice's.
+// Whether this is a skip for the other notice's trains that includes both ends of its stretch.
 pub fn Notice.skips_all_of(self, other: Notice) -> Bool {
-  @change is :skip and @first <= other.first and other.last <= @last
+  @change is :skip and @first <= other.first and other.last <= @last and @route == other.route
 }
 
 // Whether this is a diversion that leaves its line at this position.

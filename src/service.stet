@@ -97,8 +97,7 @@ fn skipped_splits(route: Route, in_force: [Notice]) -> List<Size> {
 fn is_run(diversion: Notice, in_force: [Notice]) -> Bool {
   claim result == (diversion.change is :via(_) and not rules.is_cut_off(diversion, in_force))
 
-  diversion.change is :via(_)
-    and not in_force.any(notice => notice.cuts_off(diversion) and notice.route == diversion.route)
+  diversion.change is :via(_) and not in_force.any(notice => notice.cuts_off(diversion))
 }
 
 // Returns the stops that a diversion's trains make on the track that they borrow.
@@ -108,9 +107,7 @@ pub fn borrowed_stops(diversion: Notice, in_force: [Notice]) -> List<Station> {
 
   :via(detour) = diversion.change else return []
   if not is_run(diversion, in_force) { return [] }
-  if in_force.any(notice => notice.skips_all_of(diversion) and notice.route == diversion.route) {
-    return []
-  }
+  if in_force.any(notice => notice.skips_all_of(diversion)) { return [] }
 
   detour.stations.filter(station => not in_force.any(notice => notice.skips(detour.host, station)))
 }
