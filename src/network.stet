@@ -1,6 +1,6 @@
 // The stations, lines and walks as they are when nothing has changed.
-import unicode
-import ./records { BadRecord, Record }
+import ./records { Record }
+import ./station_names
 
 // A station's code, such as MKT.
 pub type Station = Text
@@ -48,8 +48,8 @@ pub fn Walk.joins(self, from: Str, to: Str) -> Bool {
 }
 
 pub type Network {
-  pub readonly names: Map<Station, Text> = Map(),
-  pub readonly routes: List<Route> = [],  // Both directions of each line.
+  pub readonly names: Map<Station, Text> = Map(),  // As posters show them.
+  pub readonly routes: List<Route> = [],           // Both directions of each line.
   pub readonly walks: List<Walk> = [],
 }
   // A line has just two routes, each the reverse of the other. Otherwise, a notice for one of them
@@ -64,16 +64,10 @@ pub type Network {
     every station in route.stations { @names.has(station) }
   }
 
-// No two stations are shown under the same name.
-spec fn are_distinct(names: Map<Station, Text>) -> Bool {
-  every a, name in names {
-    every b, other in names { a == b or as_read(name) != as_read(other) }
-  }
-}
-
-// Reads a network file, and fails with the first record that's wrong.
+// Reads a network file, and fails with the first record that's wrong in itself or given those above
+// it. Names are only compared once every record has been read, so a mix-up is reported last.
 pub fn Network.parse(file: Str) -> Network {
-  claim if succeeds { are_distinct(result.names) }
+  claim if succeeds { station_names.are_distinct(result.names) }
 
   var network = Network {}, sources = Map<Station, Record>()
   for record in records.split(file) {
@@ -91,7 +85,11 @@ pub fn Network.parse(file: Str) -> Network {
     }
   }
 
-  network.tell_namesakes_apart(sources)
+  network.names = station_names.tell_apart(network.names) catch mix_up {
+    source = sources.get(mix_up.station) else panic("every station comes from a record")
+    fail source.refused(mix_up.in_words())
+  }
+
   network
 }
 
@@ -148,67 +146,6 @@ fn Network.check_station(self, record: Record, code: Str) {
   if not @names.has(code) {
     fail record.refused("there's no station {code} above this line")
   }
-}
-
-// Trains may stop at just one of two stations that share a name, so each is shown with its code.
-// Fails if that would give a station another's name.
-fn Network.tell_namesakes_apart(edit self, sources: Map<Station, Record>) {
-  claim if succeeds { are_distinct(@names) }
-
-  written = copy @names
-  var counts = Map<Text, Int>(), coded = Map<Text, Station>()
-  for _, name in @names { counts.increment(as_read(name)) }
-  for code, edit name in @names {
-    if counts.get(as_read(name)) != 1 {
-      name.add(" ({code})")
-      coded[as_read(name)] = code
-    }
-  }
-
-  for code, name in written {
-    if coded.get(as_read(name)) is some(other) { fail @mix_up(code, other, sources) }
-  }
-
-  // Two names that both get codes can still match, as they do if the codes are T1 and t1.
-  var shown = Map<Text, Station>()
-  for code, name in @names {
-    invariant every done, its_name in @names {
-      _rest.has(done) or shown.get(as_read(its_name)) == done
-    }
-
-    if shown.get(as_read(name)) is some(earlier) { fail @mix_up(earlier, code, sources) }
-    shown[as_read(name)] = code
-  }
-}
-
-fn Network.mix_up(
-  self,
-  station: Station,
-  other: Station,
-  sources: Map<Station, Record>,
-) -> BadRecord {
-  source = sources.get(station) else panic("every station comes from a record")
-  source.refused("{station} could be mistaken for {other}, which would be shown as {@name(other)}")
-}
-
-// Leaves out the differences in typing that a rider wouldn't notice.
-fn as_read(name: Str) -> Text {
-  var kept = ""
-  for c in unicode.nfc(name).chars {
-    if not (c.is_space() or is_punctuation(c) or is_invisible(c)) { kept.push_char(c) }
-  }
-
-  unicode.name_key(kept)
-}
-
-// People also type these three as apostrophes, though Unicode doesn't call them punctuation.
-fn is_punctuation(c: Char) -> Bool {
-  unicode.category(c).label.starts_with("P") or c is '`' | '\u{b4}' | '\u{2bc}'
-}
-
-// U+2800 is the blank Braille pattern.
-fn is_invisible(c: Char) -> Bool {
-  unicode.is_default_ignorable(c) or unicode.category(c) is :format or c == '\u{2800}'
 }
 
 // The shorthand uses punctuation between codes, so a code can't have any.
