@@ -2,15 +2,13 @@
 """Times all the posters for 500 stations, 25 crossing lines, 500 walks and a weekend's 300 notices."""
 
 import itertools
-import os
 import random
-import subprocess
 import sys
-import time
 from datetime import datetime, timedelta
 from pathlib import Path
 
 sys.path.insert(0, str(Path(__file__).resolve().parent.parent / "python"))
+import city_files
 import shorthand
 from shorthand import Line, Notice
 
@@ -48,19 +46,15 @@ def random_notice():
             pass
 
 
-records = [f"station {station} Station {station}" for station in STATIONS]
-records += [f"line {name} N {' '.join(line.stations)}" for name, line in LINES.items()]
 pairs = rng.sample(list(itertools.combinations(STATIONS, 2)), 500)
-records += [f"walk {a} {b} {rng.randint(1, 20)}" for a, b in pairs]
-Path("network").write_text("\n".join(records))
-Path("notices").write_text("\n".join(random_notice() for _ in range(300)))
+walks = [(a, b, rng.randint(1, 20)) for a, b in pairs]
+notices = [random_notice() for _ in range(300)]
+city_files.write({station: f"Station {station}" for station in STATIONS}, LINES, walks, notices)
 
-began = time.monotonic()
-run = subprocess.run([os.environ["PROGRAM"], "posters", "network", "notices"], capture_output=True)
-seconds = time.monotonic() - began
-print(f"posters: {seconds:.1f} s, {len(run.stdout)} bytes")
+run = city_files.run("posters")
+print(run.summary())
 
-assert run.returncode == 1 and run.stderr.startswith(b"Clash from "), run.stderr
-assert run.stdout.count(b"\nService at ") == len(STATIONS)
-assert b"\n    Or for " in run.stdout and b" min to " in run.stdout
-assert seconds <= 10
+assert run.exit_code == 1 and run.stderr.startswith("Clash from "), run.stderr
+assert run.stdout.count("\nService at ") == len(STATIONS)
+assert "\n    Or for " in run.stdout and " min to " in run.stdout
+assert run.seconds <= 10

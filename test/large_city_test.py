@@ -1,15 +1,13 @@
 #!/usr/bin/env python3
 """Runs each command on a city that's larger than any real one, on a very bad weekend."""
 
-import os
 import random
-import subprocess
 import sys
-import time
 from datetime import datetime, timedelta
 from pathlib import Path
 
 sys.path.insert(0, str(Path(__file__).resolve().parent.parent / "python"))
+import city_files
 import shorthand
 from shorthand import Line, Notice
 
@@ -38,23 +36,15 @@ def random_notice(rng):
     return shorthand.write(Notice(f"L{line}", heading, first, last, start, end, change, host), LINES)
 
 
-def run(command):
-    began = time.monotonic()
-    arguments = [os.environ["PROGRAM"], command, "network", "notices"]
-    result = subprocess.run(arguments, capture_output=True, text=True)
-    print(f"{command}: {time.monotonic() - began:.1f} s, {len(result.stdout)} characters")
-    return result
-
-
-records = [f"station {station} Station {station}" for station in STATIONS]
-records += [f"line {name} N {' '.join(line.stations)}" for name, line in LINES.items()]
-Path("network").write_text("\n".join(records))
 rng = random.Random(1)
-Path("notices").write_text("\n".join(random_notice(rng) for _ in range(NOTICE_COUNT)))
+notices = [random_notice(rng) for _ in range(NOTICE_COUNT)]
+city_files.write({station: f"Station {station}" for station in STATIONS}, LINES, [], notices)
 
-compare, check, posters = run("compare"), run("check"), run("posters")
-assert compare.returncode == 0
+compare, check, posters = map(city_files.run, ["compare", "check", "posters"])
+print(compare.summary(), check.summary(), posters.summary(), sep="\n")
+
+assert compare.exit_code == 0
 assert compare.stdout == f"The readers agree on {NOTICE_COUNT:,} of {NOTICE_COUNT:,} notices.\n"
-assert check.returncode == 1 and check.stdout.startswith("Clash from ")
-assert posters.returncode == 1 and posters.stderr == check.stdout
+assert check.exit_code == 1 and check.stdout.startswith("Clash from ")
+assert posters.exit_code == 1 and posters.stderr == check.stdout
 assert posters.stdout.count("\nService at ") == len(STATIONS)

@@ -9,16 +9,15 @@ import functools
 import heapq
 import itertools
 import math
-import os
 import random
 import re
-import subprocess
 import sys
 from collections import Counter
 from datetime import datetime, timedelta
 from pathlib import Path
 
 sys.path.insert(0, str(Path(__file__).resolve().parent.parent / "python"))
+import city_files
 import shorthand
 from shorthand import OPPOSITE, Line, Notice
 
@@ -478,9 +477,8 @@ def check_clashes(report, notices):
 
 
 def check_weekend(notices, walks):
-    command = [os.environ["PROGRAM"], "posters", "network", "notices"]
-    run = subprocess.run(command, capture_output=True, text=True)
-    assert run.returncode == (1 if check_clashes(run.stderr, notices) else 0), run.stderr
+    run = city_files.run("posters")
+    assert run.exit_code == (1 if check_clashes(run.stderr, notices) else 0), run.stderr
 
     posters = read_posters(run.stdout)
     reminders = {station: set() for station in STATIONS}
@@ -495,17 +493,13 @@ def check_weekend(notices, walks):
 
 
 def main():
-    records = [f"station {station} {station}" for station in STATIONS]
-    records += [f"line {name} {line.heading} {' '.join(line.stations)}" for name, line in LINES.items()]
-
     for weekend, walks in weekends():
         notices, codes = zip(*weekend)
-        Path("notices").write_text("\n".join(codes))
-        walk_records = [f"walk {a} {b} {minutes}" for a, b, minutes in walks]
-        Path("network").write_text("\n".join(records + walk_records))
+        city_files.write({station: station for station in STATIONS}, LINES, walks, codes)
         try:
             check_weekend(notices, walks)
         except AssertionError as error:
+            walk_records = [f"walk {a} {b} {minutes}" for a, b, minutes in walks]
             error.add_note("\n".join(["The walks and notices were:", *walk_records, *codes]))
             raise
 
