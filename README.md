@@ -1,23 +1,88 @@
 # Weekend Service Change Reader
 
-Reads a transit authority's disruption notices, combines the skipped stops, shortened lines and
-diversions that overlap, and prints a poster for each station. A poster says which trains stop there,
-where they go next, when riding past and doubling back will work, and what other way there is, by
-other lines and on foot.
+This program turns a transit authority's disruption notices into a poster for each station. When
+several notices affect the same train, it combines their skipped stops, shortened lines and
+diversions into the service that riders will really find. A poster says which trains stop there,
+where they go next, and how to reach the stations that they miss: by riding past and doubling back,
+by other lines or on foot. The program also reports notices that contradict each other.
 
 It replaces the reader in python/shorthand.py, which writes and reads one notice at a time.
 
+## An example
+
+[examples/network.txt](examples/network.txt) describes a small city, whose Red line runs north from
+Harbor by way of Old Town, Market, Museum, Library, University and Zoo to Airport. These are its
+notices, in examples/notices.txt:
+
+```
+# Three notices affect northbound Red trains on Saturday afternoon.
+Red/N MKT-UNI 20270109T1200-20270110T0600 VIA/Blue
+Red/N OLD 20270109T0600-20270109T1800 SKIP
+Red/N HBR-ZOO 20270109T1200-20270109T1800 ONLY
+
+Blue/N FDY 20270109T1800-20270110T0600 SKIP
+```
+
+The first diverts northbound Red trains along the Blue line, from Market to University. The second
+has them skip Old Town, and the third has them end at Zoo. The last has northbound Blue trains skip
+Foundry, so the diverted Red trains pass it too.
+
+From the top of the project, build the program and print Harbor's poster:
+
+```
+stet build
+tmp/main posters examples/network.txt examples/notices.txt --station HBR
+```
+
+The second command prints this:
+
+```
+========================================================================
+Service at Harbor
+========================================================================
+
+Red northbound
+  Sat 9 Jan 2027 06:00 until Sat 9 Jan 2027 12:00
+    Trains stop here. Then: Market, Museum, Library, University, Zoo,
+      Airport.
+    For Old Town: ride Red northbound to Market, then take Red
+      southbound.
+  Sat 9 Jan 2027 12:00 until Sat 9 Jan 2027 18:00
+    Trains stop here. Then: Market, Canal Street, Foundry, University,
+      Zoo.
+    For Old Town: ride Red northbound to Market, then take Red
+      southbound.
+    For Museum, Library: ride Red northbound to University, then take
+      Red southbound.
+    For Airport: doubling back will NOT work.
+    Or for Museum: ride Red northbound to Canal Street, then take
+      Green eastbound.
+    Or for Library: ride Red northbound to University, then walk 4
+      min.
+  Sat 9 Jan 2027 18:00 until Sun 10 Jan 2027 06:00
+    Trains stop here. Then: Old Town, Market, Canal Street,
+      University, Zoo, Airport.
+    For Museum, Library: ride Red northbound to University, then take
+      Red southbound.
+    Or for Museum: ride Red northbound to Canal Street, then take
+      Green eastbound.
+    Or for Library: ride Red northbound to University, then walk 4
+      min.
+  At other times: trains stop here and go on as usual.
+
+Red southbound
+  No changes: trains end here as usual.
+
+Finish your journey before the period ends.
+```
+
 ## Running it
 
-Build it with `stet build`, which needs Python 3.11 or later and a C compiler. Keep the folder
-main.foreign beside the program, since that holds the Python code.
+Building needs Stet, Python 3.11 or later and a C compiler. Keep the folder main.foreign beside the
+program, since that holds the Python code. Each of the three commands takes a network file and then a
+notices file.
 
-    tmp/main posters examples/network.txt examples/notices.txt
-    tmp/main posters examples/network.txt examples/notices.txt --station OLD
-    tmp/main check examples/network.txt examples/notices.txt
-    tmp/main compare examples/network.txt examples/notices.txt
-
-- `posters` prints every station's poster, or just one, such as [Old Town's](examples/old-town.txt).
+- `posters` prints every station's poster. With `--station CODE`, it prints just that station's.
 - `check` prints each pair of contradictory notices, with the period in which they clash.
 - `compare` gives each notice on its own to this program and to the Python reader, and prints any
   that they read differently. If both refuse a notice, they agree on it, but it says how many they

@@ -91,3 +91,12 @@ test "posters come in the order of the network's stations, even if its lines end
   expect run_on("{network}\n".replace("\n", "\r\n"), notices, "posters network notices")
     == CommandResult { stdout: posters }
 }
+
+const readme: Str = embed "../README.md"
+
+test "the example in README.md runs as it's shown" {
+  poster = poster_at("HBR", example_network, example_notices).stdout.trim_end()
+  expect readme.contains("```\n{example_notices}```")
+  expect readme.contains("posters examples/network.txt examples/notices.txt --station HBR\n")
+  expect readme.contains("```\n{poster}\n```")
+}
