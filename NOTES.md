@@ -24,8 +24,8 @@ Files:
 
 - A file's lines may end with LF, CR LF, CR or any other Unicode line ending, even a form feed.
 - A line is one row of stations, with no branches or loops. Give a branch a line of its own.
-- A walk joins two different stations, whatever the notices say, and its minutes are written in
-  digits alone. A pair can't be given twice, in either order.
+- A walk joins two different stations, and its minutes are written in digits alone. A pair can't be
+  given twice, in either order. No notice closes a walk.
 - Times are the local clock's, with no zone. An hour that repeats when the clocks go back can't be
   told from its twin.
 
@@ -38,7 +38,6 @@ Names:
 
 Notices:
 
-- Diverting a borrowed line doesn't shut its stations to the trains that borrow it.
 - Clashes are judged a pair at a time. Two notices still clash if a third makes their quarrel moot,
   and three that all contradict each other are reported as three pairs.
 
@@ -51,17 +50,15 @@ Advice:
 - "To get here from" never starts at a stop on a diversion, since that stop's own poster says how.
 - A station on a diversion has advice for the line's stations after the point where the trains that
   stop there left their line.
-- Where two diversions bring a train to one station more than once, the warning is on that station's
-  poster alone, even if doubling back from elsewhere needs the earlier call. It says where the train
-  goes after its last call. Stops after its first call get no advice.
+- The warning where a train calls more than once says where it goes after its last call. Stops after
+  its first call get no advice, and doubling back that needs an earlier call has no warning of its own.
 
 Posters:
 
 - "Or from" comes straight after "To get here from", and "Or for" after all of a period's "For"
   sentences. Destinations with the same words share a sentence, in line order, and sentences of each
   kind go in order of their first destination.
-- "All stations" never takes in a station on a diversion. A sentence never says "except", which
-  hurried riders could miss.
+- A list of destinations never says "except", which hurried riders could miss.
 - Neighboring periods are joined if they read the same with their destinations in full.
 - A poster that gives a way ends with "Finish your journey before the period ends." One that only
   doubles back has the reminder for doubling back.

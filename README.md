@@ -149,9 +149,10 @@ print(write(Notice("Red", "N", "OLD", "OLD", start, end, "SKIP"), lines))
 ## How notices combine
 
 A train stops at one of its own stations unless a notice for its line and direction takes the stop
-away, or a split diversion does, as below. A diversion isn't run if it's beyond the end of a
-shortened line. Between the junctions, diverted trains pass any station that the borrowed line is
-skipping in the direction that they use.
+away, or a split diversion does, as below. So if two notices shorten a line, trains run on the part
+that both allow. A diversion isn't run if it's beyond the end of a shortened line. Between the
+junctions, diverted trains pass any station that the borrowed line is skipping in the direction that
+they use.
 
 Where one diversion ends and the next starts, both are run, and both borrow the same direction of the
 same line, trains stay on the borrowed track. So they pass that station too if the borrowed direction
@@ -161,9 +162,9 @@ A skip that includes both ends of a diversion, for the same line and direction, 
 diversion's stops too. That's no clash. A skip that includes only one end leaves them, even if
 another skip includes the other.
 
-**Shortening a borrowed line doesn't shut its stations to diverted trains.** If such a station is
-really shut, write a `SKIP` for it on the borrowed line too, or posters will show those trains
-stopping there.
+**Shortening or diverting a borrowed line doesn't shut its stations to the trains that borrow it.**
+If such a station is really shut, write a `SKIP` for it on the borrowed line too, or posters will
+show those trains stopping there.
 
 Two notices for the same line and direction contradict each other if:
 
@@ -171,15 +172,32 @@ Two notices for the same line and direction contradict each other if:
 - both divert it from the same track, unless they're the same diversion
 - one gives it a new first or last station, and the other skips or bypasses that station
 
+## Advice and doubling back
+
+A poster has advice for each later station of the line that isn't one of the train's next stops. A
+station that trains pass also says how to get there from the line's last stop before it, if there is
+one.
+
+Doubling back keeps to one line, on up to three trains that reverse at each change. It uses as few
+changes as it can, each at the nearest station that will do.
+
+Advice has two limits:
+
+- While a direction's own notices clash, its riders are just told to ask staff, even if there's a way.
+- Where a train calls at a station more than once, its next stops and doubling back count from its
+  first call, so a rider who boards at a later call may not get there. That station's poster warns of
+  it. Ways work from every call.
+
 ## Other ways
 
 A way has at most three trains and two walks, in any order. Its trains may be of any line and
-direction that's confirmed, as they really run at that moment. Where they call at a station more than
-once, boarding there counts only for the stops after their last call.
+direction that's confirmed, as they really run at that moment, diversions included. Where they call
+at a station more than once, boarding there counts only for the stops after their last call.
 
-A way takes its walks' minutes, plus 5 for each train, plus 2 for each stop after boarding. The best
-is the quickest. Ties go to fewer trains, then fewer walks, then the first step that differs: a train
-before a walk, the line or walk listed first, the line's listed direction, the shorter ride.
+A way takes its walks' minutes, plus 5 for each train, plus 2 for each stop after boarding, including
+the one where the rider leaves. The best is the quickest. Ties go to fewer trains, then fewer walks,
+then the first step that differs: a train before a walk, the line or walk listed first, the line's
+listed direction, the shorter ride.
 
 If doubling back works, the poster says how, and adds the best way if that's strictly quicker, timed
 alike. Doubling back that needs an earlier call than the last is slower than any way.
@@ -188,8 +206,12 @@ alike. Doubling back that needs an earlier call than the last is slower than any
       take Red northbound.
     Or for Market: walk 9 min.
 
-Otherwise it gives the best way. Only if there's none does it say that doubling back won't work, or
-to ask staff. A period ends whenever any line's notice changes what the poster says.
+Otherwise it gives the best way. Only if there's none is the advice a dead end. Riders are then told
+to ask staff if the other direction's notices clash, or if only a roundabout journey on the line
+would do, and otherwise that doubling back will NOT work.
+
+A period ends whenever any line's notice changes what the poster says.
+[Old Town's poster](examples/old-town.txt) shows ways, a dead end and a long list.
 
 ## Long lists
 
@@ -198,99 +220,113 @@ A "For" or "Or for" sentence with four or more destinations gives just its first
     For all stations from Market to Airport: ride Red southbound to
       Harbor, then take Red northbound.
 
-Riders take that to mean each of the line's stations in between. So a list with a gap is only
-shortened if it gives a way that also reaches every station in the gap, for the whole period, and
-each of those has its own "For" sentence. Their own sentences may well be quicker. Any other list
-with a gap stays in full, as here, where no train stops at Elm:
+Riders take that to mean each of the line's own stations in between, and not those on a diversion. So
+a list with a gap is only shortened if it gives a way that also reaches every station in the gap, for
+the whole period, and each of those has its own "For" sentence. Their own sentences may well be
+quicker. Any other list with a gap stays in full, as here, where no train stops at Elm:
 
     For Castle, Dale, Ferry, Grove: ride Gold westbound to Abbey, then
       take Gold eastbound.
     For Elm: doubling back will NOT work.
 
+## How long it takes
+
+Posters for 500 stations, 25 crossing lines of 40 stations, 500 walks and a weekend's 300 notices on
+the hour take about 1.5 seconds on four cores, and 3 on one. Time grows with the number of different
+moments at which connected lines' notices start or end, so with times to the minute it's about 9
+seconds on four. Posters for 1,620 stations on 30 lines that only meet in pairs, with 1,000 notices,
+take about 3 seconds on four.
+
 ## What's proved, and what's only tested
 
-A claim in src/main.stet ties the proofs together: **no poster is put into words unless it's true to
-the notices that were read, and gives the quickest ways,** for every route and at every moment. The
-proofs start once a line of the file has been parsed, and stop before a poster or a clash is put into
-words. Of the wording, they only cover the choice to shorten a list. They cover runs that finish, and
-don't rule out a crash.
+In short, the stops, the clashes and the advice on a poster are proved. Reading the files' text and
+wording the posters are only tested. A few rules are checked each time that the program runs.
 
-The rules about advice, doubling back and ways have two limits:
+### Proved for all inputs
 
-- While a direction's own notices clash, its riders are just told to ask staff, even if there's a way.
-- Where a train calls at a station more than once, its next stops and doubling back count from its
-  first call, so a rider who boards at a later call may not get there. The poster's warning about
-  that is only tested. Ways work from every call.
+**No poster is put into words unless it's true to the notices that were read,** for every route and
+at every moment. The proofs start once a line of the file has been parsed, and stop before a poster
+or a clash is put into words. They cover runs that finish, and don't rule out a crash. What they say
+of advice has the two limits under "Advice and doubling back".
 
-Proved, for all inputs:
-
-- **Stops.** The stops, and their order, are just those of "How notices combine", which
-  src/rules.stet restates for the proofs. The order of the notices makes no difference to them.
+- **Stops.** The stops and their order are those of "How notices combine", whatever order the notices
+  come in. A notice never changes the stops of its line's other direction, or makes them unconfirmed.
 - **Boarding.** A poster never has a rider board or leave a train at a stop that a notice has taken
-  away, on a diversion that isn't run or is inside a skip, or in a direction whose notices clash. A
-  skip of the whole line leaves no stop at all, and the borrowed line's skip holds where a diversion
-  is split.
-- **Directions.** A notice for one direction never changes the stops of its line's other direction,
-  or makes them unconfirmed.
-- **Clashes.** A pair is found just when it's one of the three kinds above and both are in force,
-  with its reason and exactly that time. Unless input or output fails, `check` and `posters` print
-  every such pair and choose exit code 1, or choose 0 if there's none. Notices that don't clash can
-  be obeyed together: some track is left, trains stop at the new ends of the part that all
-  shortenings allow, and no diversion is cut in two or displaced by another.
-- **Advice.** Each later station of the line is either one of the train's next stops or has advice.
-  A station that trains pass has advice for getting there from the line's last stop before it, if
-  there is one. Advice may be a dead end: that doubling back won't work, or to ask staff.
-- **Doubling back.** If both directions are confirmed, and a journey of up to three trains that
-  reverse at each change works, the advice gives the one with the fewest changes, each at the nearest
-  station that will do. Doubling back is only said not to work if no number of the line's trains
-  would get the rider there. Advice only says to ask staff if the other direction is unconfirmed, or
-  if the line's trains get there only by some other journey.
+  away, on a diversion that isn't run, or in a direction whose notices clash.
+- **Clashes.** A pair is found just when it's one of the three kinds above, with its reason and
+  exactly the time when both are in force. Unless input or output fails, `check` and `posters` print
+  every pair and choose exit code 1, or choose 0 if there's none. Notices that don't clash can be
+  obeyed together.
+- **Advice.** Each later station is one of the train's next stops or has advice, which may be a dead
+  end. A station that trains pass has advice from the line's last stop before it, if there is one.
+- **Doubling back.** If both directions are confirmed and doubling back works, the advice gives the
+  journey with the fewest and nearest changes. It's only said not to work if no number of the line's
+  trains would do. Riders are only told to ask staff for the reasons given above.
 - **Ways.** If there's a way, the advice is never a dead end, and no way is quicker than the quickest
-  shown. One is added to doubling back just when it's strictly quicker. That a way keeps to the
-  limits, works step by step and takes the time that was found is checked on every call, and the
-  program crashes if it doesn't. It's proved that a way which passes works for its whole period.
-  src/way_rules.stet restates ways and their times for the proofs.
-- **Long lists.** A list of four or more stations in a row is always shortened, and a list of three
-  or fewer never is. Any station that "all stations" adds to a list has advice of its own, which may
-  be quicker. The list's way gets there too, step by step, for the whole period. That destinations
-  come in line order, so that "all stations" leaves none of them out, is only tested.
-- **Periods.** A poster's periods for a route are in order and don't overlap. What it says of one is
-  true for all of it, and at any other time the trains stop here and go on as usual, or usually
-  don't come here and still don't. No route that stops at the station is left off.
-- **Names.** No two stations' names match once their codes are added. That's checked each time the
-  network is read, and it's refused if they do. Which names count as matching, which get a code, and
-  that no other network is refused for its names, are only tested.
+  shown. One is added to doubling back just when it's strictly quicker. This rests on the check on
+  ways below, and a way that passes that check works for its whole period.
+- **Long lists.** The choice to shorten a list is always yes for four or more stations in a row, and
+  no for three or fewer. Any station that it adds has advice of its own, and the list's way gets
+  there for the whole period.
+- **Periods.** A route's periods are in order and don't overlap, and what's said of one is true for
+  all of it. At any other time, the trains stop here and go on as usual, or usually don't come here
+  and still don't. No route that stops at the station is left off.
 - **Reading.** Once the notices file has been split into records, none is dropped, and no notice is
-  changed after it's read. A notice that's accepted is for one of the network's routes, and a
-  diversion has just the borrowed line's stations between its junctions.
-- **A notice on its own** gives the same stops as the Python reader's rules, which were copied by
-  hand into a claim in src/service.stet.
-- **Comparing.** `compare` chooses exit code 0 only if both readers give a reading of every record,
-  and the two are equal. That it does choose 0 then is only tested, as are its counts, its other
-  exit codes, and putting a notice's line, direction, window and stops into its reading.
+  changed after it's read. Each is for one of the network's routes, and a diversion has just the
+  borrowed line's stations between its junctions.
+- **The Python reader.** A notice on its own gives the same stops as that reader's rules, which were
+  copied by hand into a claim. `compare` chooses exit code 0 only if both readers give a reading of
+  every record, and the two are equal.
 
-Only tested:
+### Checked as the program runs
 
-- Splitting the files into records, and turning their text into stations, lines, walks, directions,
-  stretches, times and changes. Agreement with the Python reader is tried on every stretch and change
-  of a small network, and on damaged notices. Nothing is proved about the Python code.
-- Which of two equally quick ways is shown, and that the check on a way never fails. The search is
-  compared with a list of every way, on small random networks.
-- That each sentence's own destinations, way and period are the ones used to shorten it, and that a
-  list with a gap is shortened whenever "Long lists" allows.
-- The words of posters and clashes, which include telling apart stations that share a name, the
-  warning where a train calls more than once, the order of sentences and the closing reminder. Also
-  that each poster is printed, that nothing is printed twice, that main returns the exit code that
-  was chosen, and that periods which look alike are joined. test/rider_test.py reads the printed
-  posters of 350 random weekends, and checks each piece of advice against the best journey and the
-  best way on an independent model.
-- That three trains that reverse at each change are enough, unless two diversions cross.
-- Size. Posters for 500 stations, 25 crossing lines of 40 stations, 500 walks and a weekend's 300
-  notices on the hour take about 1.5 seconds on four cores, and 3 on one. Time grows with the number
-  of different moments at which connected lines' notices start or end, so with times to the minute
-  it's about 9 seconds on four. Posters for 1,620 stations on 30 lines that only meet in pairs, with
-  1,000 notices, take about 3 seconds on four.
+- Each way is checked to keep to the limits, work step by step and take the time that was found. The
+  program crashes if it doesn't.
+- The network is refused if two stations' names match once their codes are added.
+- The program checks that a window ends after it starts, that a route has no station twice, that a
+  notice's stretch fits its route, and that a diversion borrows another line and keeps clear of its
+  own. It also checks that the Python reader gives one answer for each notice.
 
-Checked as the program runs: a window ends after it starts, a route has no station twice, a notice's
-stretch fits its route, a diversion borrows another line and keeps clear of its own, a way works as
-said above, and the Python reader gives one answer for each notice.
+### Only tested
+
+- **The files' text.** Tests cover splitting the files into records, and turning those into stations,
+  lines, walks and notices.
+- **Names.** Tests cover which names match, which get a code, and that no other network is refused
+  for its names.
+- **Ways.** Tests cover which of two equally quick ways is shown, and that the check on a way never
+  fails. They compare the search with a list of every way, on small random networks.
+- **Doubling back.** Tests cover that three trains are enough, unless two diversions cross.
+- **Long lists.** Tests cover that the choice is given each sentence's own destinations, way and
+  period, and that those come in line order, so that "all stations" leaves none out. They also cover
+  that a list with a gap is shortened whenever it may be.
+- **Words and printing.** Tests cover all the words of posters and clashes, including the warning
+  where a train calls more than once, the order of sentences and the closing reminder. They also
+  cover that periods which look alike are joined, that each poster is printed, that nothing is
+  printed twice, and that the program exits with the code that was chosen.
+- **The Python reader.** Nothing is proved about the Python code. The two readers are compared on
+  every stretch and change of a small network, and on damaged notices. Tests also cover what goes
+  into a reading, `compare`'s counts and other exit codes, and that it does choose 0 when all is well.
+
+test/rider_test.py reads the printed posters of 350 random weekends, and checks each piece of advice
+against the best journey and the best way on an independent model.
+
+## Working on it
+
+`stet test` runs the tests. A change has to pass `stet prove --thorough`, and then
+`stet test --thorough --scripts`. [NOTES.md](NOTES.md) has the rules that must always hold, and the
+finer ones that this page leaves out.
+
+| Where | What's there |
+|-|-|
+| src/main.stet | The commands, and the claim that ties the proofs together |
+| src/network.stet, station_names.stet, reader.stet | Reading the network and the notices |
+| src/service.stet, clash.stet | Combining the notices that are in force at one moment |
+| src/doubling_back.stet, search.stet | Finding how to double back, and the best ways |
+| src/poster.stet, layout.stet | Making a poster, and putting it into words |
+| src/rules.stet, way_rules.stet | This page's rules, restated for the proofs |
+| src/riders.stet | Proofs of what must never happen to a rider |
+| src/whole_program/ | Tests that run the whole program, with a file for each subject |
+| test/ | Scripts that test the built program and the Python module |
+
+Keep the restated rules, the models in the tests and python/shorthand.py apart from the code that
+they check, with their own numbers, so that one slip can't change both.
