@@ -7,7 +7,7 @@ import ./rules { in_force_at }
 import ./service
 import ./timeline { is_steady, steady_windows }
 import ./transit { Step, Transit }
-import ./way_rules { World, end_of, sure_stops, total_minutes, way_minutes }
+import ./way_rules { World, end_of, sure_stops, total_minutes }
 import ./window { Window, are_in_order }
 
 // A time in which none of the district's notices starts or ends.

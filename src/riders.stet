@@ -11,7 +11,7 @@ import ./ranges { Context }
 import ./report { Advice, Report, gives, tells }
 import ./rules
 import ./transit { Step }
-import ./way_rules { World, end_of, sure_stops }
+import ./way_rules { end_of }
 
 // The route's notices agree, and either leave its trains' stop here or divert them to stop here.
 spec fn is_open(station: Station, route: Route, in_force: [Notice]) -> Bool {
