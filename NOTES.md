@@ -51,7 +51,8 @@ Advice:
 - A station on a diversion has advice for the line's stations after the point where the trains that
   stop there left their line.
 - The warning where a train calls more than once says where it goes after its last call. Stops after
-  its first call get no advice, and doubling back that needs an earlier call has no warning of its own.
+  its first call get no advice, and doubling back that needs an earlier call has no warning of its
+  own.
 
 Posters:
 

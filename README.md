@@ -252,11 +252,12 @@ of advice has the two limits under "Advice and doubling back".
 - **Stops.** The stops and their order are those of "How notices combine", whatever order the notices
   come in. A notice never changes the stops of its line's other direction, or makes them unconfirmed.
 - **Boarding.** A poster never has a rider board or leave a train at a stop that a notice has taken
-  away, on a diversion that isn't run, or in a direction whose notices clash.
+  away, on a diversion that isn't run or is inside a skip, or in a direction whose notices clash.
 - **Clashes.** A pair is found just when it's one of the three kinds above, with its reason and
   exactly the time when both are in force. Unless input or output fails, `check` and `posters` print
-  every pair and choose exit code 1, or choose 0 if there's none. Notices that don't clash can be
-  obeyed together.
+  every pair and choose exit code 1, or choose 0 if there's none. Notices that don't clash leave
+  some track to run on, with stops at the new ends of the part that all shortenings allow, and no
+  diversion is cut in two or displaced by another.
 - **Advice.** Each later station is one of the train's next stops or has advice, which may be a dead
   end. A station that trains pass has advice from the line's last stop before it, if there is one.
 - **Doubling back.** If both directions are confirmed and doubling back works, the advice gives the
@@ -305,7 +306,8 @@ of advice has the two limits under "Advice and doubling back".
   printed twice, and that the program exits with the code that was chosen.
 - **The Python reader.** Nothing is proved about the Python code. The two readers are compared on
   every stretch and change of a small network, and on damaged notices. Tests also cover what goes
-  into a reading, `compare`'s counts and other exit codes, and that it does choose 0 when all is well.
+  into a reading, `compare`'s counts and other exit codes, and that it does choose 0 when all is
+  well.
 
 test/rider_test.py reads the printed posters of 350 random weekends, and checks each piece of advice
 against the best journey and the best way on an independent model.
